@@ -1,0 +1,77 @@
+// Splits the coordinator's file into sections of `key: value` lines. What they mean is up to
+// src/parser.stet.
+import system
+import unicode
+
+// Something wrong in the file, worded for the coordinator.
+pub data Mistake { line: Int, message: Text }
+
+Mistake is Shown {
+  fn text(self) -> LogLine { "line {@line}: {system.unquoted_line(@message)}" }
+}
+
+// A key with no parent begins a section, and the others belong in their parent's section.
+pub table Key | parent: Key? {
+  title       | none
+  shift       | none
+  places      | :shift
+  vacant      | :shift
+  minimum     | :shift
+  needs       | :shift
+  volunteer   | none
+  skills      | :volunteer
+  offers      | :volunteer
+  accepts     | :volunteer
+}
+
+pub data Entry { line: Int, key: Key, value: Text }
+pub data Section { heading: Entry, entries: List<Entry> = [] }
+
+pub fn Entry.mistake(self, message: Str) -> Mistake { Mistake { line: @line, message } }
+
+// The parts of the value between its commas, without any blank ones.
+pub fn Entry.items(self) -> List<Str> {
+  @value.split(',').map(item => item.trim()).filter(item => not item.is_empty())
+}
+
+pub fn Section.entries_for(self, key: Key) -> List<Entry> {
+  @entries.filter(entry => entry.key == key)
+}
+
+// Returns none for a blank line or a comment.
+fn read_entry(line: Int, source: Str) -> Entry? {
+  text = unicode.words(source).join(" ")
+  if text.is_empty() or text.starts_with("#") { return none }
+  if text.chars.any(c => c.is_unsafe_to_print()) {
+    fail Mistake { line, message: "there's an invisible control character" }
+  }
+
+  (word, some(value)) = text.cut(':')
+    else fail Mistake { line, message: "expected a key and a colon, as in \"shift: Mon sorting\"" }
+
+  key = Key.from_name(word.trim().lower_ascii()) else {
+    keys = Key.all.map(known => known.name).join(", ")
+    fail Mistake { line, message: "\"{word.trim()}\" isn't one of the keys: {keys}" }
+  }
+
+  Entry { line, key, value: value.trim() }
+}
+
+pub fn sections(source: Str) -> List<Section> {
+  var found = List<Section>()
+  for index, line in source.trim_prefix("\u{feff}").lines() {
+    entry = read_entry(index + 1, line) else continue
+    if entry.key.parent is some(parent) {
+      if found.last()?.heading.key != parent {
+        fail entry.mistake("\"{entry.key.name}\" belongs under a {parent.name}")
+      }
+
+      found[found.size - 1].entries.push(entry)
+    } else {
+      if entry.value.is_empty() { fail entry.mistake("the {entry.key.name} is blank") }
+      found.push(Section { heading: entry })
+    }
+  }
+
+  found
+}

@@ -1,0 +1,80 @@
+import ./outline { Mistake }
+
+fn complaint(source: Str) -> Text {
+  _ = parse(source) catch Mistake(mistake) { return "{mistake.line}: {mistake.message}" }
+  "accepted"
+}
+
+test "reads every key, with volunteers before or after their shifts" {
+  roster = parse("""
+    # A comment
+    title: March: week 2
+
+    volunteer: Ann
+      skills: lifting, driving
+      offers: Mon 9:30
+      accepts: Van
+      accepts: Desk, Van,
+
+    shift: Mon 9:30
+      places: 4
+      vacant: 1
+      minimum: 2
+    shift: Van
+      places: 2
+      needs: driving
+    shift: Desk
+      places: 1
+      vacant: 1
+    """)
+
+  expect roster.title == "March: week 2"
+  expect roster.shifts == [
+    Shift { name: "Mon 9:30", places: 4, staffed: 3, minimum: 2 },
+    Shift { name: "Van", places: 2, staffed: 2, minimum: 2, needs: ["driving"] },
+    Shift { name: "Desk", places: 1, staffed: 0, minimum: 1 },
+  ]
+  expect roster.volunteers
+    == [Volunteer { name: "Ann", skills: ["lifting", "driving"], offers: [0], accepts: [1, 2] }]
+}
+
+test "case, spacing, line endings and a byte-order mark don't matter" {
+  roster = parse(
+    "\u{feff}Shift : Café  bar\r\n\tPLACES:1\r\nneeds: First Aid\r\n"
+      + "volunteer: Zoë\r\noffers: CAFE\u{301}\u{a0}BAR\r\nskills: first  aid\r\n"
+  )
+  expect roster.volunteers == [Volunteer { name: "Zoë", skills: ["First Aid"], offers: [0] }]
+}
+
+expect parse("") == Roster { shifts: [], volunteers: [] }
+
+test "a line that can't be read is refused" {
+  expect complaint("\nAnn") == `2: expected a key and a colon, as in "shift: Mon sorting"`
+  expect complaint("wants: x").starts_with(`1: "wants" isn't one of the keys: title, shift, `)
+  expect complaint("places: 1") == `1: "places" belongs under a shift`
+  expect complaint("shift: A\nskills: x") == `2: "skills" belongs under a volunteer`
+  expect complaint("volunteer:") == "1: the volunteer is blank"
+  expect complaint("title: a\u{1b}b") == "1: there's an invisible control character"
+  expect complaint("title: a\ntitle: b") == `2: "title" is given twice`
+}
+
+test "a shift that contradicts itself is refused" {
+  expect complaint("shift: A") == `1: A needs a "places" line`
+  expect complaint("shift: A, B") == "1: a shift's name can't have a comma"
+  expect complaint("shift: A\nplaces: 1\nplaces: 1") == `3: "places" is given twice`
+  expect complaint("shift: A\nplaces: 1\nshift: a") == "3: there's already a shift called a"
+
+  key = each("vacant", "minimum")
+  count = each("3", "-1", "1.5", "two", "", "99999999999999999999")
+  expect complaint("shift: A\nplaces: 2\n{key}: {count}")
+    == "3: \"{key}\" has to be a whole number from 0 to 2"
+}
+
+test "a request that contradicts the shifts is refused" {
+  start = "shift: A\nplaces: 2\nvacant: 1\nvolunteer: Ann\noffers: A\n"
+  expect complaint(start) == "accepted"
+  expect complaint(start + "accepts: B") == `6: there's no shift called "B"`
+  expect complaint(start + "accepts: A") == "4: Ann both offers and accepts A"
+  expect complaint(start + "volunteer: ANN") == "6: there's already a volunteer called ANN"
+  expect complaint(start + "volunteer: Ben\noffers: A") == "1: A has 1 person on it, but 2 offers"
+}

@@ -1,0 +1,47 @@
+// What the coordinator knows before any trade: the shifts, and who wants to trade them.
+
+// A position in Roster.shifts.
+pub type ShiftId = Size
+
+// A position in Roster.volunteers.
+pub type VolunteerId = Size
+
+pub data Shift {
+  name: Text,
+  places: Size,
+  staffed: Size,  // The places that are filled now, also by people who aren't trading.
+  minimum: Size,
+  needs: List<Text> = [],  // Everyone who joins the shift must have all of these skills.
+} where staffed <= places, minimum <= places
+
+// Any shift that a volunteer accepts may replace any that they offer.
+pub data Volunteer {
+  name: Text,
+  skills: List<Text> = [],
+  offers: List<ShiftId> = [],
+  accepts: List<ShiftId> = [],
+}
+
+pub data Roster { title: Text = "Shift swaps", shifts: List<Shift>, volunteers: List<Volunteer> }
+
+pub fn Shift.vacant(self) -> Size { @places - @staffed }
+
+// How many people the shift can lose without going below its minimum.
+pub fn Shift.spare(self) -> Size { max(@staffed - @minimum, 0) }
+
+// How many people the shift needs to reach its minimum.
+pub fn Shift.shortfall(self) -> Size { max(@minimum - @staffed, 0) }
+
+pub fn Volunteer.is_qualified_for(self, shift: Shift) -> Bool {
+  shift.needs.all(skill => @skills.has(skill))
+}
+
+// How many volunteers offer each shift.
+pub fn Roster.offer_counts(self) -> List<Int> {
+  var counts = List.filled(@shifts.size, 0)
+  for volunteer in @volunteers {
+    for shift in volunteer.offers { counts[shift] += 1 }
+  }
+
+  counts
+}

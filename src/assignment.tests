@@ -1,0 +1,89 @@
+import ./samples { random_roster, request, tight_shift }
+
+test "three people trade in a circle where no two could" {
+  roster = Roster {
+    shifts: [tight_shift("Mon"), tight_shift("Tue"), tight_shift("Wed")],
+    volunteers: [request("Ann", [0], [1]), request("Ben", [1], [2]), request("Cy", [2], [0])],
+  }
+
+  expect best_moves(roster) == [
+    Move { volunteer: 0, from: 0, to: 1 },
+    Move { volunteer: 1, from: 1, to: 2 },
+    Move { volunteer: 2, from: 2, to: 0 },
+  ]
+}
+
+test "a vacant place is taken only if the shift left behind can spare someone" {
+  minimum = each(0..=3)
+  roster = Roster {
+    shifts: [
+      Shift { name: "Mon", places: 3, staffed: 2, minimum },
+      Shift { name: "Tue", places: Size.largest(), staffed: 0, minimum: Size.largest() },
+    ],
+    volunteers: [request("Ann", [0], [1])],
+  }
+
+  expect best_moves(roster).size == if minimum <= 1 { 1 } else { 0 }
+}
+
+test "more people count for more than more trades" {
+  // Ben and Cy trade shifts 4 and 5. Ann can join their other shifts in a ring, or trade with Di.
+  roster = Roster {
+    shifts: List.filled_by(6, id => tight_shift("{id}")),
+    volunteers: [
+      request("Ann", [0], [1, 3]),
+      request("Ben", [1, 4], [2, 5]),
+      request("Cy", [2, 5], [0, 4]),
+      request("Di", [3], [0]),
+    ],
+  }
+
+  expect best_moves(roster).map(move => (move.from, move.to)) == [(0, 3), (4, 5), (5, 4), (3, 0)]
+}
+
+// The model below tries every plan, and is written from the spec's words.
+
+// People moved, shifts traded, places filled below a minimum, and minus the places left empty.
+type Score = (Int, Int, Int, Int)
+
+// Returns none if the moves break a rule about staffing.
+fn score(roster: Roster, moves: [Move]) -> Score? {
+  var relieved = 0, emptied = 0
+  for id, shift in roster.shifts {
+    after = shift.staffed + moves.count(m => m.to == id) - moves.count(m => m.from == id)
+    if after > shift.places or (after < shift.staffed and after < shift.minimum) { return none }
+    relieved += max(min(after, shift.minimum) - shift.staffed, 0)
+    emptied += max(shift.staffed - after, 0)
+  }
+
+  (Set.of(moves.map(move => move.volunteer)).size, moves.size, relieved, -emptied)
+}
+
+fn best_score(roster: Roster, offers: [(VolunteerId, ShiftId)], edit moves: List<Move>) -> Score {
+  (volunteer, from) = offers.first() else return score(roster, moves) else (-1, 0, 0, 0)
+  person = roster.volunteers[volunteer]
+  var best = best_score(roster, offers[1..], edit moves)
+  for to in person.accepts {
+    if roster.shifts[to].needs.any(skill => not person.skills.has(skill)) { continue }
+    if moves.any(move => move.volunteer == volunteer and move.to == to) { continue }
+    moves.push(Move { volunteer, from, to })
+    other = best_score(roster, offers[1..], edit moves)
+    if other > best { best = other }
+    _ = moves.pop()
+  }
+
+  best
+}
+
+test "no plan is better, on small rosters where every plan can be tried" {
+  for seed in 0..3_000 {
+    roster = random_roster(seed, most_shifts: 5, most_volunteers: 7)
+    var offers = List<(VolunteerId, ShiftId)>(), tried = List<Move>()
+    for id, volunteer in roster.volunteers {
+      for shift in volunteer.offers { offers.push((id, shift)) }
+    }
+
+    expect (seed, score(roster, best_moves(roster)))
+      == (seed, best_score(roster, offers, edit tried))
+  }
+}

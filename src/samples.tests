@@ -1,0 +1,41 @@
+// Rosters for the tests of every module.
+import random
+import ./roster { Roster, Shift, ShiftId, Volunteer }
+
+// A shift with no vacant place and nobody to spare.
+pub fn tight_shift(name: Str) -> Shift { Shift { name, places: 2, staffed: 2, minimum: 2 } }
+
+pub fn request(name: Str, take offers: List<ShiftId>, take accepts: List<ShiftId>) -> Volunteer {
+  Volunteer { name, offers, accepts }
+}
+
+// Mixes full, vacant and understaffed shifts, two skills, and volunteers with 0 to 2 offers.
+pub fn random_roster(seed: Int, most_shifts: Int, most_volunteers: Int) -> Roster {
+  var rng = random.new(seed), volunteers = List<Volunteer>()
+  shift_count = rng.between(2, most_shifts)
+  for number in 0..rng.between(0, most_volunteers) {
+    var order = List.filled_by(shift_count, id => ShiftId(id))
+    rng.shuffle(edit order)
+    offer_count = if rng.chance(0.7) { 1 } else { rng.between(0, 2) }
+    volunteers.push(Volunteer {
+      name: "Person {number}",
+      skills: random_skills(edit rng, 0.7),
+      offers: order[..offer_count],
+      accepts: order[offer_count..].first_items(rng.between(0, 3)),
+    })
+  }
+
+  shifts = List.filled_by(shift_count, id => {
+    staffed = volunteers.count(volunteer => volunteer.offers.has(id)) + rng.below(2)
+    places = staffed + if rng.chance(0.4) { rng.between(1, 2) } else { 0 }
+    minimum = max(places - rng.below(4), 0)
+    Shift { name: "Shift {id}", places, staffed, minimum, needs: random_skills(edit rng, 0.15) }
+  })
+
+  Roster { shifts, volunteers }
+}
+
+fn random_skills(edit rng: random.Rng, probability: F64) -> List<Text> {
+  skills: List<Text> = ["driving", "lifting"]
+  skills.filter(_ => rng.chance(probability))
+}

@@ -1,0 +1,111 @@
+// The rules that a set of swaps has to keep, and the check that decides whether it does. The
+// solver only proposes, so nothing here depends on how it works.
+import ./assignment { Move }
+import ./roster { Roster, Shift, ShiftId }
+import ./swaps { Swap }
+
+// The mover offered the old shift, and accepted and is qualified for the new one.
+pub spec fn is_agreed(roster: Roster, move: Move) -> Bool {
+  if move.volunteer >= roster.volunteers.size { return false }
+  if move.from >= roster.shifts.size or move.to >= roster.shifts.size { return false }
+  person = roster.volunteers[move.volunteer]
+  person.offers.has(move.from)
+    and person.accepts.has(move.to)
+    and not person.offers.has(move.to)
+    and every skill in roster.shifts[move.to].needs { person.skills.has(skill) }
+}
+
+// Nobody gives up the same shift twice, or receives the same shift twice.
+pub spec fn is_one_for_one(moves: [Move]) -> Bool {
+  every i in 0..moves.size {
+    every j in 0..i {
+      if moves[i].volunteer == moves[j].volunteer {
+        moves[i].from != moves[j].from and moves[i].to != moves[j].to
+      }
+    }
+  }
+}
+
+// Each mover goes to the shift that the next one leaves.
+pub spec fn is_linked(moves: [Move]) -> Bool {
+  every i in 1..moves.size { moves[i - 1].to == moves[i].from }
+}
+
+spec fn fills(swap: Swap, shift: Int) -> Bool {
+  swap.moves[swap.moves.size - 1].to == shift and swap.moves[0].from != shift
+}
+
+spec fn empties(swap: Swap, shift: Int) -> Bool {
+  swap.moves[0].from == shift and swap.moves[swap.moves.size - 1].to != shift
+}
+
+// The shift has a vacant place for each chain that ends there, and a person to spare for each
+// that starts there.
+spec fn has_room_for(shift: Shift, id: Int, swaps: [Swap]) -> Bool {
+  swaps.count(swap => fills(swap, id)) <= shift.places - shift.staffed
+    and swaps.count(swap => empties(swap, id)) <= max(shift.staffed - shift.minimum, 0)
+}
+
+pub spec fn are_sound(roster: Roster, swaps: [Swap]) -> Bool {
+  moves = swaps.flat_map(swap => swap.moves)
+  (every move in moves { is_agreed(roster, move) })
+    and is_one_for_one(moves)
+    and (every swap in swaps { is_linked(swap.moves) })
+    and every id, shift in roster.shifts { has_room_for(shift, id, swaps) }
+}
+
+fn check_agreed(roster: Roster, move: Move) -> Bool {
+  claim result == is_agreed(roster, move)
+
+  person = roster.volunteers.get(move.volunteer) else return false
+  shift = roster.shifts.get(move.to) else return false
+  move.from < roster.shifts.size
+    and person.offers.has(move.from)
+    and person.accepts.has(move.to)
+    and not person.offers.has(move.to)
+    and person.is_qualified_for(shift)
+}
+
+fn check_one_for_one(moves: [Move]) -> Bool {
+  claim result == is_one_for_one(moves)
+
+  for at, move in moves {
+    for earlier in moves[..at] {
+      is_repeat = earlier.from == move.from or earlier.to == move.to
+      if earlier.volunteer == move.volunteer and is_repeat { return false }
+    }
+  }
+
+  true
+}
+
+fn check_linked(moves: [Move]) -> Bool {
+  claim result == is_linked(moves)
+
+  for at in 1..moves.size {
+    if moves[at - 1].to != moves[at].from { return false }
+  }
+
+  true
+}
+
+fn check_room(shift: Shift, id: ShiftId, swaps: [Swap]) -> Bool {
+  claim result == has_room_for(shift, id, swaps)
+
+  filled = swaps.count(swap => not swap.is_ring() and swap.last_shift() == id)
+  emptied = swaps.count(swap => not swap.is_ring() and swap.first_shift() == id)
+  filled <= shift.vacant() and emptied <= shift.spare()
+}
+
+pub fn check(roster: Roster, swaps: [Swap]) -> Bool {
+  claim result == are_sound(roster, swaps)
+
+  for id, shift in roster.shifts {
+    if not check_room(shift, id, swaps) { return false }
+  }
+
+  moves = swaps.flat_map(swap => swap.moves)
+  moves.all(move => check_agreed(roster, move))
+    and check_one_for_one(moves)
+    and swaps.all(swap => check_linked(swap.moves))
+}

@@ -109,3 +109,49 @@ pub fn check(roster: Roster, swaps: [Swap]) -> Bool {
     and check_one_for_one(moves)
     and swaps.all(swap => check_linked(swap.moves))
 }
+
+// The check only looks at the ends of chains. What follows proves that this is enough, by counting
+// heads as a shift's leader would.
+
+spec fn gain(moves: [Move], shift: Int) -> Int {
+  moves.count(move => move.to == shift) - moves.count(move => move.from == shift)
+}
+
+// Whichever swaps go ahead, no shift is overfilled, and none that loses people ends below its
+// minimum.
+pub proof fn staffing_holds(
+  roster: Roster,
+  swaps: [Swap],
+  goes_ahead: fn(Swap) -> Bool,
+  id: ShiftId,
+) {
+  require are_sound(roster, swaps), id < roster.shifts.size
+
+  spec shift = roster.shifts[id]
+  spec after = shift.staffed + swaps.filter(goes_ahead).sum(swap => gain(swap.moves, id))
+  claim after <= shift.places
+  claim if after < shift.staffed { after >= shift.minimum }
+
+  gain_is_bounded(swaps, goes_ahead, id)
+}
+
+proof fn gain_is_bounded(swaps: [Swap], goes_ahead: fn(Swap) -> Bool, shift: Int) {
+  require every swap in swaps { is_linked(swap.moves) }
+
+  spec total = swaps.filter(goes_ahead).sum(swap => gain(swap.moves, shift))
+  claim total <= swaps.count(swap => fills(swap, shift))
+  claim -total <= swaps.count(swap => empties(swap, shift))
+
+  if swaps.last() is some(last) {
+    gain_is_bounded(swaps[..swaps.size - 1], goes_ahead, shift)
+    only_ends_count(last.moves, shift)
+  }
+}
+
+// Wherever two moves meet, one person arrives and one leaves.
+proof fn only_ends_count(moves: [Move], shift: Int) {
+  require moves.size > 0, is_linked(moves)
+  claim gain(moves, shift) == Int(moves[moves.size - 1].to == shift) - Int(moves[0].from == shift)
+
+  if moves.size > 1 { only_ends_count(moves[..moves.size - 1], shift) }
+}

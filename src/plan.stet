@@ -1,6 +1,6 @@
 // The answer to a roster. Everything that's shown to people is drawn from a Plan, and a Plan can
 // only be made here.
-import ./assignment
+import ./assignment { Move }
 import ./roster { Roster }
 import ./safety
 import ./swaps { Swap }
@@ -14,4 +14,17 @@ pub fn Plan.new(take roster: Roster) -> Plan {
   proposed = swaps.separate(assignment.best_moves(roster), roster.shifts.size)
   if not safety.check(roster, proposed) { panic("the solver's swaps break the rules") }
   Plan { roster, swaps: proposed }
+}
+
+pub fn Plan.moves(self) -> List<Move> { @swaps.flat_map(swap => swap.moves) }
+
+// How many people each shift has once every swap is made.
+pub fn Plan.headcounts(self) -> List<Int> {
+  var headcounts: List<Int> = @roster.shifts.map(shift => Int(shift.staffed))
+  for move in @moves() {
+    headcounts[move.from] -= 1
+    headcounts[move.to] += 1
+  }
+
+  headcounts
 }

@@ -1,0 +1,78 @@
+// The requests that a plan doesn't meet, and what stands in their way.
+import ./assignment { Move }
+import ./plan { Plan }
+import ./roster { Roster, Shift, ShiftId, Volunteer, VolunteerId }
+
+pub type Obstacle =
+  | lacks_skills(List<Text>)
+  | full
+  | cannot_be_spared  // The wanted shift has room, but the volunteer's own is at its minimum.
+
+pub data Refusal { wanted: ShiftId, obstacle: Obstacle }
+
+// A volunteer who keeps shifts that they offered. There's a refusal for each shift that they
+// accepted and didn't receive.
+pub data Unmet { volunteer: VolunteerId, kept: List<ShiftId>, refusals: List<Refusal> }
+
+fn obstacle(volunteer: Volunteer, wanted: Shift, headcount: Int) -> Obstacle {
+  missing = wanted.needs.filter(skill => not volunteer.skills.has(skill))
+  if not missing.is_empty() { return :lacks_skills(missing) }
+  if headcount == wanted.places { return :full }
+
+  // Nothing else can be in the way, or the best plan would have made this move too.
+  :cannot_be_spared
+}
+
+spec fn is_traded(moves: [Move], volunteer: Int, shift: Int) -> Bool {
+  any move in moves { move.volunteer == volunteer and move.from == shift }
+}
+
+spec fn is_listed(listed: [Unmet], volunteer: Int, shift: Int) -> Bool {
+  any request in listed { request.volunteer == volunteer and request.kept.has(shift) }
+}
+
+fn request_of(roster: Roster, id: VolunteerId, moves: [Move], headcounts: [Int]) -> Unmet {
+  require id < roster.volunteers.size
+  claim result.volunteer == id
+  claim every shift in roster.volunteers[id].offers {
+    result.kept.has(shift) != is_traded(moves, id, shift)
+  }
+
+  volunteer = roster.volunteers[id]
+  own = moves.filter(move => move.volunteer == id)
+  missed = volunteer.accepts.filter(shift => not own.any(move => move.to == shift))
+  Unmet {
+    volunteer: id,
+    kept: volunteer.offers.filter(shift => not own.any(move => move.from == shift)),
+    refusals: missed.map(wanted => Refusal {
+      wanted,
+      obstacle: obstacle(volunteer, roster.shifts[wanted], headcounts[wanted]),
+    }),
+  }
+}
+
+pub fn requests(plan: Plan) -> List<Unmet> {
+  // Nobody is forgotten: every offer is either traded or listed here, and never both.
+  claim every id, volunteer in plan.roster.volunteers {
+    every shift in volunteer.offers {
+      is_listed(result, id, shift) != is_traded(plan.moves(), id, shift)
+    }
+  }
+
+  moves = plan.moves()
+  headcounts = plan.headcounts()
+  var found = List<Unmet>()
+  for id in 0..plan.roster.volunteers.size {
+    invariant every listed in found { listed.volunteer < id }
+    invariant every done in 0..id {
+      every shift in plan.roster.volunteers[done].offers {
+        is_listed(found, done, shift) != is_traded(moves, done, shift)
+      }
+    }
+
+    request = request_of(plan.roster, id, moves, headcounts)
+    if not request.kept.is_empty() { found.push(request) }
+  }
+
+  found
+}

@@ -1,0 +1,26 @@
+expect regular_widths.size == 95 and bold_widths.size == 95
+expect Style.name.wrap("Ann", 100) == Paragraph { style: :name, lines: ["Ann"], width: 30 }
+expect Style.name.width_of("Zoë") == Style.name.width_of("Zoe")
+
+test "wraps at spaces, then at hyphens, and then between letters" {
+  expect Style.name.wrap("Sat morning pantry", 100).lines == ["Sat morning", "pantry"]
+  expect Style.name.wrap("Okonkwo-Baptiste", 100).lines == ["Okonkwo-", "Baptiste"]
+  expect Style.name.wrap("WWWWWWWWWW", 100).lines == ["WWWWWWW", "WWW"]
+  expect Style.name.wrap("山田太郎山田太郎", 100).lines == ["山田太郎山", "田太郎"]
+}
+
+table Fragment | text: Str {
+  space        | " "
+  hyphen       | "-"
+  narrow       | "ill"
+  wide         | "WMW"
+  accented     | "e\u{301}"
+  ideographs   | "山田"
+}
+
+test "no letter is lost, and no line is too wide" (fragments: List<Fragment>, style: Style) {
+  text = fragments.map(fragment => fragment.text).join("")
+  paragraph = style.wrap(text, 80)
+  expect paragraph.lines.join("").replace(" ", "") == text.replace(" ", "")
+  expect paragraph.width <= 80
+}

@@ -1,0 +1,93 @@
+// Lays out one ring or chain. Each shift is a box called a stop, and each move is an arrow to the
+// next stop, with a tag on it for the mover's name.
+import ./geometry { Extent, Point, Rect }
+
+// The room between an arrow's ends and its stops.
+const clearance = 5
+
+// How much of an arrow shows on each side of its tag, which is enough for its head.
+const shaft = 26
+
+pub data Arrow { path: List<Point>, tag: Rect }
+
+// Arrow i leaves stop i. A ring has as many stops as arrows, and a chain has one more.
+pub data Diagram { stops: List<Rect>, arrows: List<Arrow> }
+
+// What has to be laid out. All the stops have one size.
+pub data Parts { stop: Extent, tags: List<Extent>, is_ring: Bool } where tags.size > 0
+
+fn Parts.stop_count(self) -> Int {
+  if @is_ring { @tags.size } else { @tags.size + 1 }
+}
+
+pub fn Diagram.bounds(self) -> Rect {
+  dot = Extent { width: 4, height: 4 }
+  lines = @arrows.flat_map(arrow => arrow.path.map(point => dot.centered_on(point)))
+  geometry.bounds(@stops + @arrows.map(arrow => arrow.tag) + lines)
+}
+
+// The point just outside the middle of the side of `stop` that faces `other`.
+fn facing_side(stop: Rect, other: Rect) -> Point {
+  stop.center().moved(
+    (other.x - stop.x).sign() * (stop.width / 2 + clearance),
+    (other.y - stop.y).sign() * (stop.height / 2 + clearance),
+  )
+}
+
+fn straight_arrow(from: Rect, to: Rect, tag: Extent) -> Arrow {
+  middle = geometry.bounds([from, to]).center()
+  Arrow { path: [facing_side(from, to), facing_side(to, from)], tag: tag.centered_on(middle) }
+}
+
+// Closes a ring that's laid out in rows, by running below them and up their left side.
+fn return_arrow(last: Rect, first: Rect, tag: Extent, rows: Rect) -> Arrow {
+  last_x = last.x + last.width / 2
+  first_y = first.y + first.height / 2
+  lane_x = rows.x - shaft - 2 * clearance
+  lane_y = rows.bottom() + tag.height + 2 * shaft
+  Arrow {
+    path: [
+      Point.at(last_x, last.bottom() + clearance),
+      Point.at(last_x, lane_y),
+      Point.at(lane_x, lane_y),
+      Point.at(lane_x, first_y),
+      Point.at(first.x - clearance, first_y),
+    ],
+    tag: tag.centered_on(Point.at(last_x, rows.bottom() + shaft + tag.height / 2)),
+  }
+}
+
+// Rows that run rightward and leftward in turn.
+fn in_rows(parts: Parts, columns: Int) -> Diagram {
+  largest_tag = geometry.bounds(parts.tags.map(tag => tag.centered_on(Point.at(0, 0))))
+  step_x = parts.stop.width + largest_tag.width + 2 * (shaft + clearance)
+  row_height = max(parts.stop.height, largest_tag.height)
+  step_y = row_height + largest_tag.height + 2 * (shaft + clearance)
+  stops = List.filled_by(parts.stop_count(), at => {
+    row = at / columns
+    column = if row % 2 == 0 { at % columns } else { columns - 1 - at % columns }
+    parts.stop.centered_on(Point.at(column * step_x, row * step_y))
+  })
+
+  arrows =
+    List.filled_by(stops.size - 1, at => straight_arrow(stops[at], stops[at + 1], parts.tags[at]))
+
+  var diagram = Diagram { stops, arrows }
+  if parts.is_ring {
+    last = stops.size - 1
+    diagram.arrows.push(return_arrow(stops[last], stops[0], parts.tags[last], diagram.bounds()))
+  }
+
+  diagram
+}
+
+// Uses as few rows as fit, and spreads the stops evenly over them.
+fn winding(parts: Parts, max_width: Int) -> Diagram {
+  count = parts.stop_count()
+  var columns = 1
+  while columns < count and in_rows(parts, columns + 1).bounds().width <= max_width { columns += 1 }
+  even = in_rows(parts, count.ceil_div(count.ceil_div(columns)))
+  if even.bounds().width <= max_width { even } else { in_rows(parts, columns) }
+}
+
+pub fn lay_out(parts: Parts, max_width: Int) -> Diagram { winding(parts, max_width) }

@@ -1,5 +1,6 @@
 // Lays out one ring or chain. Each shift is a box called a stop, and each move is an arrow to the
 // next stop, with a tag on it for the mover's name.
+import math { pi, tau }
 import ./geometry { Extent, Point, Rect }
 
 // The room between an arrow's ends and its stops.
@@ -90,4 +91,69 @@ fn winding(parts: Parts, max_width: Int) -> Diagram {
   if even.bounds().width <= max_width { even } else { in_rows(parts, columns) }
 }
 
-pub fn lay_out(parts: Parts, max_width: Int) -> Diagram { winding(parts, max_width) }
+// Rings are a little wider than they're tall, as their stops are.
+const flatness = 0.78
+
+// An arc is drawn as this many straight pieces, before its ends are trimmed.
+const arc_pieces = 48
+
+// `turns` is how far round to go, clockwise from the left.
+fn on_ellipse(radius: Int, turns: F64) -> Point {
+  angle = pi + turns * tau
+  Point { x: F64(radius) * angle.cos(), y: F64(radius) * flatness * angle.sin() }
+}
+
+// Returns none if the arc is too short to show on both sides of its tag.
+fn curved_arrow(arc: [Point], from: Rect, to: Rect, size: Extent) -> Arrow? {
+  start = try arc.find_where(point => not from.grown(clearance).contains(point))
+  end = try arc.find_last_where(point => not to.grown(clearance).contains(point))
+  if start >= end { return none }
+
+  tag = size.centered_on(arc[(start + end) / 2])
+  if [arc[start], arc[end]].any(point => tag.grown(shaft * 2 / 3).contains(point)) { return none }
+  Arrow { path: arc[start..=end], tag }
+}
+
+// Whether the boxes are apart, and each arrow passes through its own tag alone.
+fn Diagram.is_clear(self) -> Bool {
+  boxes = @arrows.map(arrow => arrow.tag) + @stops
+  for at, box in boxes {
+    if boxes[..at].any(other => other.grown(2 * clearance).overlaps(box)) { return false }
+    for owner, arrow in @arrows {
+      if owner != at and arrow.path.any(point => box.grown(3).contains(point)) { return false }
+    }
+  }
+
+  true
+}
+
+// Returns none if the ring is crowded at this radius.
+fn round(parts: Parts, radius: Int) -> Diagram? {
+  count = parts.tags.size
+
+  // A pair sits side by side, and any other ring starts at the top.
+  start = if count == 2 { 0.0 } else { 0.25 }
+  arcs = List.filled_by(count, at => List.filled_by(arc_pieces + 1, piece => {
+    on_ellipse(radius, start + F64(at * arc_pieces + piece) / F64(count * arc_pieces))
+  }))
+
+  var diagram = Diagram { stops: arcs.map(arc => parts.stop.centered_on(arc[0])), arrows: [] }
+  for at, arc in arcs {
+    next = diagram.stops[(at + 1) % count]
+    diagram.arrows.push(try curved_arrow(arc, diagram.stops[at], next, parts.tags[at]))
+  }
+
+  if diagram.is_clear() { diagram } else { none }
+}
+
+// A ring is as small a circle as will do. One that's too large for that winds as a chain does.
+pub fn lay_out(parts: Parts, max_width: Int) -> Diagram {
+  if parts.is_ring {
+    for radius in parts.stop.width * 3 / 4..(max_width - parts.stop.width) / 2 by 4 {
+      diagram = round(parts, radius) else continue
+      if diagram.bounds().width <= max_width { return diagram }
+    }
+  }
+
+  winding(parts, max_width)
+}

@@ -9,6 +9,16 @@ test "a chain too long for one row turns back on the next" {
     == [(0, 0), (242, 0), (484, 0), (484, 140), (242, 140), (0, 140)]
 }
 
+test "a ring of up to ten is round" {
+  diagram = lay_out(usual_parts(each(2..=10), is_ring: true), 1000)
+  expect diagram.arrows.all(arrow => arrow.path.size > 5)
+}
+
+test "a ring too large for a circle winds, and returns up the left side" {
+  diagram = lay_out(usual_parts(40, is_ring: true), 1000)
+  expect diagram.arrows[39].path.any(point => point.x < F64(geometry.bounds(diagram.stops).x))
+}
+
 test "tags that are larger than their stops stay apart" {
   tags: List<Extent> = [Extent { width: 83, height: 83 }, Extent { width: 94, height: 20 }]
   arrows =

@@ -1,14 +1,16 @@
 // The command. It's the only module that reads or writes anything.
 import cli
 import io
+import ./notice
 import ./parser
 import ./plan { Plan }
 import ./report
 
-// Finds rings and chains of shift trades.
+// Finds rings and chains of shift trades, and draws them as an SVG notice.
 data Options {
   file: cli.File?,  // the shifts and requests (default: standard input)
   out: cli.File?,   // save to this file instead of printing
+  text: Bool,       // write plain text instead of SVG
 }
 
 Options is cli.Cli { file as "FILE", out as "-o --out" }
@@ -32,7 +34,8 @@ fn main() -> u8 {
   source = bytes.utf8() else return io.report(1, "swap-rings: the input isn't UTF-8 text")
   roster = parser.parse(source) catch e { return io.report(1, "swap-rings: {e}") }
 
-  output = report.text(Plan(roster))
+  plan = Plan(roster)
+  output = if options.text { report.text(plan) } else { notice.draw(plan) }
   io.save_or_print(options.out?.path(), add => add(output)) catch e {
     return io.report(3, "swap-rings: {e}")
   }

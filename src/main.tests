@@ -61,10 +61,20 @@ fn with_tool(scene: fn()) {
 
 test "reads a file or standard input, and prints or saves" with scenarios {
   with_tool(() => {
-    expect run_command("in") == CommandResult { stdout: week_report }
-    expect run_command("", input: week) == CommandResult { stdout: week_report }
-    expect run_command("in -o old") == CommandResult {}
+    expect run_command("in --text") == CommandResult { stdout: week_report }
+    expect run_command("--text", input: week) == CommandResult { stdout: week_report }
+    expect run_command("in --text -o old") == CommandResult {}
     expect read_file("old") == week_report
+  })
+}
+
+test "the output is an SVG notice unless text is asked for" with scenarios {
+  with_tool(() => {
+    image = run_command("in").stdout
+    expect image.starts_with("<svg ") and image.ends_with("</svg>\n")
+    for line in ["This week", "Ring 1", "Ann", "Chain 2", "a vacant place", "Van needs driving."] {
+      expect image.contains(">{line}</text>")
+    }
   })
 }
 
@@ -95,5 +105,7 @@ test "a damaged file is either refused or solved" (position: u16, new_byte: u8?)
   index = Int(position) % input.size
   if new_byte is some(byte) { input[index] = byte } else { input.truncate(index) }
   roster = parser.parse(input.utf8_lossy()) catch _ { return }
-  expect report.text(Plan(roster)).starts_with(roster.title)
+  plan = Plan(roster)
+  expect report.text(plan).starts_with(roster.title)
+  expect notice.draw(plan).ends_with("</svg>\n")
 }

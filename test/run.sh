@@ -15,8 +15,11 @@ volunteer: Ben
   accepts: Mon
 END
 
-"$PROGRAM" week.txt > out
+"$PROGRAM" week.txt --text > out
 grep -qF "Ann gives up Mon and takes Ben's place on Tue." out
+
+"$PROGRAM" week.txt -o notice.svg
+grep -qF ">Ring 1<" notice.svg
 
 code=0
 printf 'title: \377' | "$PROGRAM" 2> err || code=$?

@@ -1,0 +1,28 @@
+import ./roster { Roster, Shift }
+import ./samples { random_roster, request, tight_shift }
+
+test "a name is on one arrow for each trade, and in the panel if an offer is left over" {
+  for seed in 0..100 {
+    roster = random_roster(seed, most_shifts: 12, most_volunteers: 30)
+    plan = Plan(roster)
+    image = draw(plan)
+    for id, volunteer in roster.volunteers {
+      trades = plan.moves().count(move => move.volunteer == id)
+      expect image.count("{svg.white}\">{volunteer.name}<") == trades
+      expect image.count("{svg.ink}\">{volunteer.name}<") == Int(trades < volunteer.offers.size)
+    }
+  }
+}
+
+test "an empty roster still makes a notice" {
+  image = draw(Plan(Roster { shifts: [], volunteers: [] }))
+  expect image.contains(">Nobody has offered a shift.<") and image.contains(">There are none.<")
+}
+
+test "when nobody can trade, the panel says why" {
+  shifts: List<Shift> = [tight_shift("Mon"), tight_shift("Tue")]
+  image = draw(Plan(Roster { shifts, volunteers: [request("Ann", [0], [1])] }))
+  for line in ["No trade is possible this time.", "keeps Mon", "Tue is full."] {
+    expect image.contains(">{line}<")
+  }
+}

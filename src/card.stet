@@ -14,10 +14,9 @@ const least_width = 260
 
 // Names wrap at these widths.
 const stop_text_width = 150
-const tag_text_width = 120
+const tag_text_width = 140
 
-// Neighboring cards differ in color, only to tell them apart. Green and gray are kept for the ends
-// of chains.
+// Cards take these colors in turn. Green and gray are kept for the ends of chains.
 table Hue | strong: Str | pale: Str {
   teal    | "#0b6e78"   | "#e0f2f3"
   rust    | "#b04a17"   | "#fcebe0"

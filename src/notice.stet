@@ -50,7 +50,7 @@ pub fn draw(plan: Plan) -> Text {
 
   var body = List.filled_by(cards.size, at => cards[at].draw(frames[at]))
   if cards.is_empty() { body.push(no_swaps(height)) }
-  body.push(side.draw(Rect { x: cards_width + packing.gap, y: 0, width: panel.width, height }))
+  body.push(side.draw(cards_width + packing.gap))
 
   (head, head_bottom) = heading(plan)
   top = head_bottom + 24

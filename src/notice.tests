@@ -20,9 +20,15 @@ test "an empty roster still makes a notice" {
 }
 
 test "when nobody can trade, the panel says why" {
-  shifts: List<Shift> = [tight_shift("Mon"), tight_shift("Tue")]
-  image = draw(Plan(Roster { shifts, volunteers: [request("Ann", [0], [1])] }))
-  for line in ["No trade is possible this time.", "keeps Mon", "Tue is full."] {
+  wed = Shift { name: "Wed", places: 1, staffed: 0, minimum: 0 }
+  shifts: List<Shift> = [tight_shift("Mon"), tight_shift("Tue"), wed]
+  image = draw(Plan(Roster { shifts, volunteers: [request("Ann", [0], [1, 2])] }))
+  for line in [
+    "No trade is possible this time.",
+    "keeps Mon",
+    "Tue is full.",
+    "Wed has room, but Mon can&#39;t spare anyone.",
+  ] {
     expect image.contains(">{line}<")
   }
 }

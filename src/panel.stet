@@ -42,7 +42,7 @@ pub fn Panel.new(plan: Plan) -> Panel {
   for request in requests {
     panel.divide()
     panel.write(plan.roster.volunteers[request.volunteer].name, :name, svg.ink)
-    panel.write(wording.kept_shifts(plan.roster, request), :body, svg.ink)
+    panel.write("keeps {wording.kept_shifts(plan.roster, request)}", :body, svg.ink)
     for reason in wording.reasons(plan.roster, request) {
       panel.write(reason, :note, svg.faint_ink)
     }
@@ -51,19 +51,19 @@ pub fn Panel.new(plan: Plan) -> Panel {
   panel
 }
 
-// The least height that the panel needs.
 pub fn Panel.height(self) -> Int { @bottom + padding }
 
-pub fn Panel.draw(self, frame: Rect) -> Html {
-  x = frame.x + padding
+pub fn Panel.draw(self, left: Int) -> Html {
+  frame = Rect { x: left, y: 0, width, height: @height() }
+  x = left + padding
   var parts: List<Html> = [svg.box(frame, 12, Paint { fill: "#efe8d8" })]
   for top in @dividers {
-    line = Rect { x, y: frame.y + top, width: text_width, height: 1 }
+    line = Rect { x, y: top, width: text_width, height: 1 }
     parts.push(svg.box(line, 0, Paint { fill: "#d3c9b2" }))
   }
 
   for passage in @passages {
-    parts.push(svg.text(passage.paragraph, x, frame.y + passage.top, passage.color))
+    parts.push(svg.text(passage.paragraph, x, passage.top, passage.color))
   }
 
   Html.join(parts)

@@ -18,7 +18,7 @@ pub fn text(plan: Plan) -> Text {
   if not requests.is_empty() { output.add("\nUnmet requests\n") }
   for request in requests {
     name = roster.volunteers[request.volunteer].name
-    output.add("  {name} {wording.kept_shifts(roster, request)}.\n")
+    output.add("  {name} keeps {wording.kept_shifts(roster, request)}.\n")
     for reason in wording.reasons(roster, request) { output.add("    {reason}\n") }
   }
 

@@ -37,14 +37,14 @@ pub fn move_sentence(roster: Roster, swap: Swap, at: Size) -> Text {
 }
 
 pub fn kept_shifts(roster: Roster, request: Unmet) -> Text {
-  "keeps " + request.kept.map(shift => roster.shifts[shift].name).join(" and ")
+  request.kept.map(shift => roster.shifts[shift].name).join(" and ")
 }
 
-fn explain(obstacle: Obstacle) -> Text {
+fn explain(obstacle: Obstacle, kept: Str) -> Text {
   match obstacle {
     :lacks_skills(skills) => "needs {skills.join(" and ")}"
     :full => "is full"
-    :cannot_be_spared => "has room, but leaving would put the old shift below its minimum"
+    :cannot_be_spared => "has room, but {kept} can't spare anyone"
   }
 }
 
@@ -54,7 +54,9 @@ pub fn reasons(roster: Roster, request: Unmet) -> List<Text> {
   }
 
   if request.refusals.is_empty() { return ["No other replacement was listed."] }
+
+  kept = kept_shifts(roster, request)
   request.refusals.map(
-    refusal => "{roster.shifts[refusal.wanted].name} {explain(refusal.obstacle)}."
+    refusal => "{roster.shifts[refusal.wanted].name} {explain(refusal.obstacle, kept)}."
   )
 }

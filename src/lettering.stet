@@ -46,9 +46,17 @@ fn Style.char_width(self, c: Char) -> Int {
   }
 }
 
-// In pixels. Accents are split off first, so that "é" is as wide as "e".
-pub fn Style.width_of(self, text: Str) -> F64 {
-  F64(unicode.nfd(text).char_list().sum(c => @char_width(c)) * @size) / 1000.0
+// A letter may be many characters that are drawn joined, as an emoji of a family is.
+const widest_letter = 2000
+
+// Accents are split off first, so that "é" is as wide as "e".
+fn Style.letter_width(self, letter: Str) -> Int {
+  min(unicode.nfd(letter).char_list().sum(c => @char_width(c)), widest_letter)
+}
+
+// In pixels.
+fn Style.width_of(self, text: Str) -> F64 {
+  F64(unicode.graphemes(text).map(letter => @letter_width(letter)).sum() * @size) / 1000.0
 }
 
 // Lines of text, and the room that they take.

@@ -9,6 +9,10 @@ test "wraps at spaces, then at hyphens, and then between letters" {
   expect Style.name.wrap("山田太郎山田太郎", 100).lines == ["山田太郎山", "田太郎"]
 }
 
+test "emoji that are joined into one letter don't overflow a line" {
+  expect Style.name.wrap("👩\u{200d}".repeat(80), 100).width <= 100
+}
+
 table Fragment | text: Str {
   space        | " "
   hyphen       | "-"
@@ -16,6 +20,7 @@ table Fragment | text: Str {
   wide         | "WMW"
   accented     | "e\u{301}"
   ideographs   | "山田"
+  joined       | "👩\u{200d}"
 }
 
 test "no letter is lost, and no line is too wide" (fragments: List<Fragment>, style: Style) {

@@ -20,3 +20,21 @@ The spec leaves these open. Each says what the program does today.
 4. If somebody else's ring or chain falls through, mine still keeps those rules.
 5. No other plan within the rules moves more people.
 6. The notice shows me whose place I take, or else why my request is unmet, and nothing covers it.
+
+## Other rules
+- Among plans that move equally many people, it trades the most shifts, then fills the most places
+  on shifts that are below their minimum, and then leaves the fewest places empty.
+- The order of `accepts` isn't a preference, and any remaining tie is settled arbitrarily. The same
+  file always gives the same notice.
+- The shortest rings are separated out first, so that fewer people depend on each other.
+- Rings are numbered before chains, the longest first. The notice puts each where it first fits.
+- Someone who trades only some of their offers is both on an arrow and in the panel.
+- A volunteer with no offer is ignored. One with no replacement is listed as unmet.
+- Skills are only asked of people who join a shift, and not of those who stay on it.
+- A list's key may be repeated to add to the list. An item that's listed twice counts once.
+- The file is refused at its first mistake, such as an unknown shift, a name that's used twice, a
+  comma in a shift's name, a control character, a shift that's both offered and accepted by one
+  person, or more offers than a shift has people.
+- The output never replaces the file that's named as the input.
+- The notice has a fixed width, and is as tall as it needs to be. A ring that's too large for a
+  circle winds in rows.

@@ -117,33 +117,32 @@ spec fn gain(moves: [Move], shift: Int) -> Int {
   moves.count(move => move.to == shift) - moves.count(move => move.from == shift)
 }
 
-// Whichever swaps go ahead, no shift is overfilled, and none that loses people ends below its
-// minimum.
-pub proof fn staffing_holds(
-  roster: Roster,
-  swaps: [Swap],
-  goes_ahead: fn(Swap) -> Bool,
-  id: ShiftId,
-) {
+spec fn total_gain(swaps: [Swap], called_off: [Swap], shift: Int) -> Int {
+  swaps.filter(swap => not called_off.has(swap)).sum(swap => gain(swap.moves, shift))
+}
+
+// Whichever swaps are called off, if any, no shift is overfilled, and none that loses people ends
+// below its minimum.
+pub proof fn staffing_holds(roster: Roster, swaps: [Swap], called_off: [Swap], id: ShiftId) {
   require are_sound(roster, swaps), id < roster.shifts.size
 
   spec shift = roster.shifts[id]
-  spec after = shift.staffed + swaps.filter(goes_ahead).sum(swap => gain(swap.moves, id))
+  spec after = shift.staffed + total_gain(swaps, called_off, id)
   claim after <= shift.places
   claim if after < shift.staffed { after >= shift.minimum }
 
-  gain_is_bounded(swaps, goes_ahead, id)
+  gain_is_bounded(swaps, called_off, id)
 }
 
-proof fn gain_is_bounded(swaps: [Swap], goes_ahead: fn(Swap) -> Bool, shift: Int) {
+proof fn gain_is_bounded(swaps: [Swap], called_off: [Swap], shift: Int) {
   require every swap in swaps { is_linked(swap.moves) }
 
-  spec total = swaps.filter(goes_ahead).sum(swap => gain(swap.moves, shift))
+  spec total = total_gain(swaps, called_off, shift)
   claim total <= swaps.count(swap => fills(swap, shift))
   claim -total <= swaps.count(swap => empties(swap, shift))
 
   if swaps.last() is some(last) {
-    gain_is_bounded(swaps[..swaps.size - 1], goes_ahead, shift)
+    gain_is_bounded(swaps[..swaps.size - 1], called_off, shift)
     only_ends_count(last.moves, shift)
   }
 }

@@ -18,7 +18,7 @@ pub fn box(rect: Rect, corner: Int, paint: Paint) -> Html {
 }
 
 // Which point of each line is at x.
-pub type Anchor = start | middle | end
+pub type Anchor = start | middle
 
 pub fn text(paragraph: Paragraph, x: Int, top: Int, color: Str, anchor: Anchor = :start) -> Html {
   style = paragraph.style

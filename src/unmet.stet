@@ -64,6 +64,8 @@ pub fn requests(plan: Plan) -> List<Unmet> {
   var found = List<Unmet>()
   for id in 0..plan.roster.volunteers.size {
     invariant every listed in found { listed.volunteer < id }
+
+    // The claim already holds for the volunteers before this one.
     invariant every done in 0..id {
       every shift in plan.roster.volunteers[done].offers {
         is_listed(found, done, shift) != is_traded(moves, done, shift)

@@ -34,7 +34,11 @@ The spec leaves these open. Each says what the program does today.
 - A list's key may be repeated to add to the list. An item that's listed twice counts once.
 - The file is refused at its first mistake, such as an unknown shift, a name that's used twice, a
   comma in a shift's name, a control character, a shift that's both offered and accepted by one
-  person, or more offers than a shift has people.
+  person, or more offers than a shift has people. The first is the one on the earliest line, and a
+  mistake in a whole shift or volunteer is on the line with its name.
+- A line isn't blamed for what a later mistake may explain. If `shfit: Mon` is misspelled, that's
+  what is reported, and not an earlier `offers: Mon`.
+- A file that isn't UTF-8 is refused as a whole, before any line is read.
 - The output never replaces the file that's named as the input.
 - The notice has a fixed width, and is as tall as it needs to be. A ring that's too large for a
   circle winds in rows.

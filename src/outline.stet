@@ -25,7 +25,16 @@ pub table Key | parent: Key? {
 }
 
 pub data Entry { line: Int, key: Key, value: Text }
-pub data Section { heading: Entry, entries: List<Entry> = [] }
+
+// A section is cut short by a line that can't be read or doesn't belong, since the lines after that
+// may have been meant for another section.
+pub data Section { heading: Entry, entries: List<Entry> = [], is_cut_short: Bool = false }
+
+pub data Outline {
+  sections: List<Section> = [],
+  mistakes: List<Mistake> = [],
+  unread_values: List<Text> = [],  // What seems to follow the key, on each line that can't be read.
+}
 
 pub fn Entry.mistake(self, message: Str) -> Mistake { Mistake { line: @line, message } }
 
@@ -57,21 +66,47 @@ fn read_entry(line: Int, source: Str) -> Entry? {
   Entry { line, key, value: value.trim() }
 }
 
-pub fn sections(source: Str) -> List<Section> {
-  var found = List<Section>()
-  for index, line in source.trim_prefix("\u{feff}").lines() {
-    entry = read_entry(index + 1, line) else continue
-    if entry.key.parent is some(parent) {
-      if found.last()?.heading.key != parent {
-        fail entry.mistake("\"{entry.key.name}\" belongs under a {parent.name}")
-      }
+fn apparent_value(source: Str) -> Text {
+  text = unicode.words(source).join(" ")
+  text.cut(':').1 else text.cut(' ').1 else ""
+}
 
-      found[found.size - 1].entries.push(entry)
-    } else {
-      if entry.value.is_empty() { fail entry.mistake("the {entry.key.name} is blank") }
-      found.push(Section { heading: entry })
+fn Outline.cut_short(edit self, take mistake: Mistake) {
+  @mistakes.push(mistake)
+  if not @sections.is_empty() { @sections[@sections.size - 1].is_cut_short = true }
+}
+
+fn Outline.add(edit self, take entry: Entry) {
+  parent = entry.key.parent else {
+    if entry.value.is_empty() {
+      @mistakes.push(entry.mistake("the {entry.key.name} is blank"))
     }
+
+    @sections.push(Section { heading: entry })
+    return
   }
 
-  found
+  if @sections.last()?.heading.key != parent {
+    @cut_short(entry.mistake("\"{entry.key.name}\" belongs under a {parent.name}"))
+    return
+  }
+
+  edit section = @sections[@sections.size - 1]
+  if not section.is_cut_short { section.entries.push(entry) }
+}
+
+// Reads on past a mistake, since it takes the whole file to tell whether an earlier line has one.
+pub fn Outline.new(source: Str) -> Outline {
+  var outline = Outline {}
+  for index, line in source.trim_prefix("\u{feff}").lines() {
+    entry = read_entry(index + 1, line) catch mistake {
+      outline.cut_short(mistake)
+      outline.unread_values.push(apparent_value(line))
+      continue
+    }
+
+    if entry is some(readable) { outline.add(readable) }
+  }
+
+  outline
 }

@@ -1,13 +1,22 @@
 // Reads a Roster from the coordinator's file, and refuses one that contradicts itself.
+//
+// Every mistake is collected, so that the one on the earliest line can be reported. Whatever a
+// mistake leaves in doubt is assumed to be fine, so that an earlier line isn't blamed for it.
 import unicode
-import ./outline { Entry, Key, Section }
+import ./outline { Entry, Key, Mistake, Outline, Section }
 import ./roster { Roster, Shift, ShiftId, Volunteer }
 
 // Names and skills match whatever their case, so both maps are keyed by `unicode.name_key`.
-type Names { shifts: Map<Text, ShiftId> = Map(), skills: Map<Text, Text> = Map() }
+type Reader {
+  mistakes: List<Mistake>,
+  shifts: Map<Text, ShiftId?> = Map(),  // The id is none if a mistake leaves the name in doubt.
+  skills: Map<Text, Text> = Map(),
+}
+
+fn Reader.refuse(edit self, entry: Entry, message: Str) { @mistakes.push(entry.mistake(message)) }
 
 // Spells each skill as it was first spelled, so that later code can compare skills with `==`.
-fn Names.read_skills(edit self, entries: [Entry]) -> List<Text> {
+fn Reader.read_skills(edit self, entries: [Entry]) -> List<Text> {
   var skills = List<Text>()
   for entry in entries {
     for item in entry.items() {
@@ -18,92 +27,116 @@ fn Names.read_skills(edit self, entries: [Entry]) -> List<Text> {
   skills
 }
 
-fn Names.read_shifts(self, entries: [Entry]) -> List<ShiftId> {
+fn Reader.read_shifts(edit self, entries: [Entry]) -> List<ShiftId> {
   var shifts = List<ShiftId>()
   for entry in entries {
     for item in entry.items() {
-      shift = @shifts.get(unicode.name_key(item))
-        else fail entry.mistake("there's no shift called \"{item}\"")
+      named = @shifts.get(unicode.name_key(item)) else {
+        @refuse(entry, "there's no shift called \"{item}\"")
+        continue
+      }
 
-      shifts.push_unique(shift)
+      if named is some(shift) { shifts.push_unique(shift) }
     }
   }
 
   shifts
 }
 
-// Returns none if the section has no line for the key.
-fn read_count(section: Section, key: Key, most: Size) -> Size? {
+// Returns none unless the section has just one line for the key, and it's right.
+fn Reader.read_count(edit self, section: Section, key: Key, most: Size) -> Size? {
   entries = section.entries_for(key)
   entry = try entries.first()
-  if entries.get(1) is some(again) { fail again.mistake("\"{key.name}\" is given twice") }
-  if entry.value.to_int() is some(count) and 0 <= count <= most { return count }
-  fail entry.mistake("\"{key.name}\" has to be a whole number from 0 to {most.with_commas()}")
+  if entries.get(1) is some(again) { @refuse(again, "\"{key.name}\" is given twice") }
+  if entry.value.to_int() is some(count) and 0 <= count <= most {
+    return if entries.size == 1 { count } else { none }
+  }
+
+  @refuse(entry, "\"{key.name}\" has to be a whole number from 0 to {most.with_commas()}")
+  none
 }
 
-fn read_shift(section: Section, edit names: Names) -> Shift {
+fn Reader.read_shift(edit self, section: Section) -> Shift {
   heading = section.heading
-  if heading.value.contains(",") { fail heading.mistake("a shift's name can't have a comma") }
-  places = read_count(section, :places, Size.largest())
-    else fail heading.mistake("{heading.value} needs a \"places\" line")
+  if heading.value.contains(",") { @refuse(heading, "a shift's name can't have a comma") }
+  if section.entries_for(:places).is_empty() and not section.is_cut_short {
+    @refuse(heading, "{heading.value} needs a \"places\" line")
+  }
 
-  vacant = read_count(section, :vacant, places) else 0
-  minimum = read_count(section, :minimum, places) else places
-  needs = names.read_skills(section.entries_for(:needs))
+  places = @read_count(section, :places, Size.largest()) else Size.largest()
+  vacant = @read_count(section, :vacant, places) else 0
+  minimum = @read_count(section, :minimum, places) else places
+  needs = @read_skills(section.entries_for(:needs))
   Shift { name: heading.value, places, staffed: places - vacant, minimum, needs }
 }
 
-fn read_volunteer(section: Section, shifts: [Shift], edit names: Names) -> Volunteer {
+fn Reader.read_volunteer(edit self, section: Section, shifts: [Shift]) -> Volunteer {
   name = section.heading.value
-  offers = names.read_shifts(section.entries_for(:offers))
-  accepts = names.read_shifts(section.entries_for(:accepts))
+  offers = @read_shifts(section.entries_for(:offers))
+  accepts = @read_shifts(section.entries_for(:accepts))
   if offers.first_where(shift => accepts.has(shift)) is some(both) {
-    fail section.heading.mistake("{name} both offers and accepts {shifts[both].name}")
+    @refuse(section.heading, "{name} both offers and accepts {shifts[both].name}")
   }
 
-  Volunteer { name, skills: names.read_skills(section.entries_for(:skills)), offers, accepts }
+  Volunteer { name, skills: @read_skills(section.entries_for(:skills)), offers, accepts }
 }
 
-// The sections that begin with the key, no two of which may have the same name.
-fn named_sections(sections: [Section], key: Key) -> List<Section> {
-  chosen = sections.filter(section => section.heading.key == key)
-  var seen = Set<Text>()
-  for section in chosen {
-    if not seen.add(unicode.name_key(section.heading.value)) {
-      fail section.heading.mistake("there's already a {key.name} called {section.heading.value}")
+// The sections that begin with the key, leaving out any that repeats a name.
+fn Reader.named_sections(edit self, sections: [Section], key: Key) -> List<Section> {
+  var chosen = List<Section>(), seen = Set<Text>()
+  for section in sections {
+    heading = section.heading
+    if heading.key != key { continue }
+    if seen.add(unicode.name_key(heading.value)) {
+      chosen.push(section)
+    } else {
+      @refuse(heading, "there's already a {key.name} called {heading.value}")
+      if key == :shift { @shifts[unicode.name_key(heading.value)] = none }
     }
   }
 
   chosen
 }
 
-pub fn parse(source: Str) -> Roster {
-  sections = outline.sections(source)
-  var roster = Roster { shifts: [], volunteers: [] }, names = Names {}
-
-  titles = sections.filter(section => section.heading.key == :title)
-  if titles.get(1) is some(again) { fail again.heading.mistake("\"title\" is given twice") }
-  if titles.first() is some(title) { roster.title = title.heading.value }
-
-  shift_sections = named_sections(sections, :shift)
-  for id, section in shift_sections {
-    names.shifts[unicode.name_key(section.heading.value)] = id
-    roster.shifts.push(read_shift(section, edit names))
+fn Reader.name_shifts(edit self, sections: [Section], unread_values: [Text]) {
+  for id, section in sections {
+    _ = @shifts.get_or_insert(unicode.name_key(section.heading.value), ShiftId(id))
   }
 
-  for section in named_sections(sections, :volunteer) {
-    roster.volunteers.push(read_volunteer(section, roster.shifts, edit names))
+  // A list would split a name that has a comma, and a line that can't be read may name a shift.
+  for name in sections.map(section => section.heading.value) + unread_values {
+    for part in name.split(',') {
+      _ = @shifts.get_or_insert(unicode.name_key(part.trim()), none)
+    }
+  }
+}
+
+pub fn parse(source: Str) -> Roster {
+  Outline { sections, mistakes, unread_values } = Outline(source)
+  var roster = Roster { shifts: [], volunteers: [] }, reader = Reader { mistakes }
+
+  titles = sections.filter(section => section.heading.key == :title)
+  if titles.get(1) is some(again) { reader.refuse(again.heading, "\"title\" is given twice") }
+  if titles.first() is some(title) { roster.title = title.heading.value }
+
+  shift_sections = reader.named_sections(sections, :shift)
+  reader.name_shifts(shift_sections, unread_values)
+  for section in shift_sections { roster.shifts.push(reader.read_shift(section)) }
+  for section in reader.named_sections(sections, :volunteer) {
+    roster.volunteers.push(reader.read_volunteer(section, roster.shifts))
   }
 
   for id, offers in roster.offer_counts() {
     shift = roster.shifts[id]
     if offers > shift.staffed {
-      fail shift_sections[id].heading.mistake(
+      reader.refuse(
+        shift_sections[id].heading,
         "{shift.name} has {shift.staffed.with_noun("person", "people")} on it, but "
-          + offers.with_noun("offer")
+          + offers.with_noun("offer"),
       )
     }
   }
 
+  if reader.mistakes.min_by(mistake => mistake.line) is some(first) { fail first }
   roster
 }

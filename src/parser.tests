@@ -78,3 +78,66 @@ test "a request that contradicts the shifts is refused" {
   expect complaint(start + "volunteer: ANN") == "6: there's already a volunteer called ANN"
   expect complaint(start + "volunteer: Ben\noffers: A") == "1: A has 1 person on it, but 2 offers"
 }
+
+test "an unknown shift is reported before a wrong number further down" {
+  expect complaint("volunteer: x\noffers: Z\nshift: A\nplaces: q")
+    == `2: there's no shift called "Z"`
+}
+
+// Each has one mistake of its own kind. `?` stands for a letter that keeps their names apart.
+const faulty_passages: List<Text> = [
+  "volunteer: ?\nnonsense",
+  "volunteer: ?\nwants: more",
+  "volunteer: ?\nskills: a\u{1b}b",
+  "volunteer: ?\nplaces: 1",
+  "volunteer:",
+  "volunteer: ?\nvolunteer: ?",
+  "volunteer: ?\noffers: ?",
+  "volunteer: ?\naccepts: ?",
+  "volunteer: ?\noffers: ?\naccepts: ?\nshift: ?\nplaces: 1",
+  "title: ?\ntitle: ?",
+  "shift: ?",
+  "shift:\nplaces: 1",
+  "shift: ?, ?\nplaces: 1",
+  "shift: ?\nplaces: 1\nshift: ?\nplaces: 1",
+  "shift: ?\nplaces: q",
+  "shift: ?\nplaces: 1\nplaces: 1",
+  "shift: ?\nplaces: 1\nvacant: 2",
+  "shift: ?\nminimum: 2\nplaces: 1",
+  "shift: ?\nplaces: 0\nvolunteer: ?\noffers: ?",
+]
+
+test "of any two mistakes, the earlier is reported" {
+  for passage in faulty_passages {
+    first = passage.replace("?", "A")
+    expect complaint(first) != "accepted"
+    for later in faulty_passages {
+      file = first + "\n" + later.replace("?", "B")
+      expect (file, complaint(file)) == (file, complaint(first))
+    }
+  }
+}
+
+fn refused_line(source: Str) -> Int? { complaint(source).cut(':').0.to_int() }
+
+test "the earlier mistake is reported when two are in one section, or their lines are mixed" {
+  expect refused_line("shift: A\nminimum: q\nvacant: q\nplaces: 1") == 2
+  expect refused_line("shift: A\nvacant: q\nplaces: q") == 2
+  expect refused_line("shift: A\nplaces: q\nplaces: 1") == 2
+  expect refused_line("shift: A\nvacant: q") == 1
+  expect refused_line("volunteer: x\naccepts: Y\noffers: Z") == 2
+  expect refused_line("volunteer: x\noffers: Z, A\naccepts: A\nshift: A\nplaces: 1") == 1
+  expect refused_line("shift: A\nplaces: 0\nminimum: q\nvolunteer: x\noffers: Z, A\nwants: A") == 1
+}
+
+test "a line isn't blamed for a later mistake" {
+  offer = "volunteer: x\noffers: A\n"
+  expect refused_line(offer + each("shfit: a", "shift A", "shift: A, B") + "\nplaces: 1") == 3
+  expect refused_line(offer + "volunteer y\naccepts: A\nshift: A\nplaces: 1") == 3
+  expect refused_line("shift: A\nplces: 1") == 2
+  expect refused_line("shift: A\nvacant: 3\nplaces: q") == 3
+  expect refused_line("shift: A\nplaces: q\n" + offer) == 2
+  expect refused_line("shift: A\nplaces: 0\nplaces: 1\n" + offer) == 3
+  expect refused_line("shift: A\nplaces: 0\nshift: A\nplaces: 1\n" + offer) == 3
+  expect refused_line("shift: A\nplaces: 1\n" + offer + offer) == 5
+}

@@ -1,5 +1,6 @@
+import ./picture { Picture }
 import ./roster { Roster, Shift }
-import ./samples { random_roster, request, tight_shift }
+import ./samples { one_long_swap, random_roster, request, tight_shift, with_awkward_names }
 
 test "a name is on one arrow for each trade, and in the panel if an offer is left over" {
   for seed in 0..100 {
@@ -31,4 +32,20 @@ test "when nobody can trade, the panel says why" {
   ] {
     expect image.contains(">{line}<")
   }
+}
+
+fn expect_readable(roster: Roster) { expect Picture(draw(Plan(roster))).flaws() == [] }
+
+test "a mixed notice can be read" {
+  seed = each(0..100)
+  roster = random_roster(seed, most_shifts: 12, most_volunteers: 30)
+  expect_readable(roster)
+  expect_readable(with_awkward_names(roster, seed))
+}
+
+test "a ring or chain of any length can be read" {
+  people = each(2, 3, 4, 5, 6, 7, 8, 9, 10, 11, 12, 13, 17, 30)
+  roster = one_long_swap(people, is_ring: each(true, false))
+  expect_readable(roster)
+  expect_readable(with_awkward_names(roster, people))
 }

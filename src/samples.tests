@@ -39,3 +39,43 @@ fn random_skills(edit rng: random.Rng, probability: F64) -> List<Text> {
   skills: List<Text> = ["driving", "lifting"]
   skills.filter(_ => rng.chance(probability))
 }
+
+// Pieces of a name that are wide, narrow, unbreakable, outside ASCII or special in XML.
+const name_pieces: List<Text> = [
+  "Al ", "Okonkwo-Baptiste ", "WWWWWWWWWWWW", "illi", "山田太郎", "Zoë ", "<Q&A> ",
+  "O'Neil \"Jo\" ",
+]
+
+fn awkward_name(edit rng: random.Rng, number: Int) -> Text {
+  pieces = List.filled_by(
+    rng.below(if rng.chance(0.1) { 12 } else { 3 }),
+    _ => rng.below(name_pieces.size),
+  )
+  pieces.map(at => name_pieces[at]).join("") + "{number}"
+}
+
+// The same roster, with names from one digit to many lines long.
+pub fn with_awkward_names(take roster: Roster, seed: Int) -> Roster {
+  var rng = random.new(seed)
+  roster.title = awkward_name(edit rng, seed)
+  for id in 0..roster.shifts.size { roster.shifts[id].name = awkward_name(edit rng, id) }
+  for id in 0..roster.volunteers.size { roster.volunteers[id].name = awkward_name(edit rng, id) }
+  roster
+}
+
+// Everyone can move one shift along, in a single ring or a single chain.
+pub fn one_long_swap(people: Int, is_ring: Bool) -> Roster {
+  shift_count = if is_ring { people } else { people + 1 }
+  Roster {
+    shifts: List.filled_by(shift_count, id => Shift {
+      name: "Shift {id}",
+      places: 1,
+      staffed: Int(id < people),
+      minimum: Int(id > 0),
+    }),
+    volunteers: List.filled_by(
+      people,
+      id => request("Person {id}", [id], [(id + 1) % shift_count]),
+    ),
+  }
+}

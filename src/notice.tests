@@ -1,5 +1,6 @@
 import ./picture { Picture }
-import ./roster { Roster, Shift }
+import ./reading { Trip, unspaced }
+import ./roster { Roster, Shift, Volunteer }
 import ./samples { one_long_swap, random_roster, request, tight_shift, with_awkward_names }
 
 test "a name is on one arrow for each trade, and in the panel if an offer is left over" {
@@ -34,16 +35,126 @@ test "when nobody can trade, the panel says why" {
   }
 }
 
-fn expect_readable(roster: Roster) { expect Picture(draw(Plan(roster))).flaws() == [] }
+// What follows says what a notice should say, without the help of src/wording.stet or
+// src/unmet.stet.
 
-test "a mixed notice can be read" {
+// For each arrow: its card's heading, the box that it leaves, its name, and the box that it
+// reaches.
+fn expected_trips(plan: Plan) -> List<Text> {
+  (shifts, people) = (plan.roster.shifts, plan.roster.volunteers)
+  var trips = List<Text>()
+  for at, swap in plan.swaps {
+    is_ring = swap.moves.all(move => swap.moves.any(other => other.from == move.to))
+    headcount = Set.of(swap.moves.map(move => move.volunteer)).size
+    heading =
+      "{if is_ring { "Ring" } else { "Chain" }} {at + 1} {headcount.with_noun("person", "people")}"
+    for move in swap.moves {
+      name = people[move.volunteer].name
+      is_replaced = swap.moves.any(other => other.to == move.from)
+      left = if is_replaced { "{name}'s place" } else { "place left empty" }
+      leaver = swap.moves.first_where(other => other.from == move.to)
+      taken = leaver.map(other => "{people[other.volunteer].name}'s place") else "a vacant place"
+      trips.push(
+        unspaced(
+          "{heading} | {shifts[move.from].name} {left} | {name} | {shifts[move.to].name} {taken}"
+        )
+      )
+    }
+  }
+
+  trips.sorted()
+}
+
+fn expected_reason(plan: Plan, person: Volunteer, wanted: Int, kept: Str) -> Text {
+  shift = plan.roster.shifts[wanted]
+  missing = shift.needs.filter(skill => not person.skills.has(skill))
+  if not missing.is_empty() { return "{shift.name} needs {missing.join(" and ")}." }
+
+  gain = plan.moves().sum(move => Int(move.to == wanted) - Int(move.from == wanted))
+  if shift.staffed + gain == shift.places { return "{shift.name} is full." }
+  "{shift.name} has room, but {kept} can't spare anyone."
+}
+
+fn expected_panel(plan: Plan) -> Text {
+  var entries = ""
+  for id, person in plan.roster.volunteers {
+    own = plan.moves().filter(move => move.volunteer == id)
+    left_over = person.offers.filter(shift => not own.any(move => move.from == shift))
+    if left_over.is_empty() { continue }
+
+    kept = left_over.map(shift => plan.roster.shifts[shift].name).join(" and ")
+    entries.add("{person.name} keeps {kept}")
+    missed = person.accepts.filter(shift => not own.any(move => move.to == shift))
+    for wanted in missed { entries.add(expected_reason(plan, person, wanted, kept)) }
+    if missed.is_empty() {
+      entries.add("No {if own.is_empty() { "" } else { "other" }} replacement was listed.")
+    }
+  }
+
+  remark = if entries.is_empty() { "There are none." } else { "Please still come to these shifts." }
+  unspaced("Unmet requests {remark} {entries}")
+}
+
+fn expected_heading(plan: Plan) -> Text {
+  title = plan.roster.title
+  willing = plan.roster.volunteers.count(person => person.offers.size > 0)
+  if willing == 0 { return unspaced("{title} Nobody has offered a shift.") }
+  if plan.swaps.is_empty() { return unspaced("{title} No trade is possible this time.") }
+
+  moved = Set.of(plan.moves().map(move => move.volunteer)).size
+  rings = plan.swaps.count(swap => swap.moves.any(move => move.to == swap.moves[0].from))
+  kinds = [rings.with_noun("ring"), (plan.swaps.size - rings).with_noun("chain")]
+    .filter(kind => not kind.starts_with("0"))
+    .join(" and ")
+  unspaced("{title} {moved} of {willing.with_noun("volunteer")} can move, in {kinds}. {guide}")
+}
+
+fn trip_words(trip: Trip) -> Text {
+  [trip.card, trip.from, trip.name, trip.to].map(label => label.words).join("|")
+}
+
+fn expect_readable(roster: Roster) {
+  plan = Plan(roster)
+  image = Picture(draw(plan))
+  expect image.flaws() == []
+
+  trips = reading.trips(image)
+  expect trips.map(trip => trip_words(trip)).sorted() == expected_trips(plan)
+
+  // Apart from what the arrows lead to, there's only the heading, and the panel on the right.
+  on_cards = trips.flat_map(trip => [trip.card, trip.from, trip.name, trip.to])
+  others = reading.labels(image).filter(label => not on_cards.has(label))
+  var expected: List<Text> = [expected_heading(plan), expected_panel(plan)]
+  if trips.is_empty() { expected.insert(1, unspaced("Everyone keeps their shifts.")) }
+  expect others.map(label => label.words) == expected
+
+  side = others[others.size - 1].area
+  expect (on_cards + others[1..others.size - 1]).all(label => label.area.right() < side.x)
+}
+
+test "following the arrows of a small notice" {
+  shifts: List<Shift> = [tight_shift("Mon"), tight_shift("Tue"), tight_shift("Wed")]
+  volunteers: List<Volunteer> = [
+    request("Ann", [0], [1]),
+    request("Ben", [1], [2]),
+    request("Cy", [2], [0]),
+  ]
+  trips = reading.trips(Picture(draw(Plan(Roster { shifts, volunteers }))))
+  expect trips.map(trip => trip_words(trip)) == [
+    unspaced("Ring 1  3 people | Mon Ann's place | Ann | Tue Ben's place"),
+    unspaced("Ring 1  3 people | Tue Ben's place | Ben | Wed Cy's place"),
+    unspaced("Ring 1  3 people | Wed Cy's place  | Cy  | Mon Ann's place"),
+  ]
+}
+
+test "a notice shows each trade and each unmet request, and nothing covers them" {
   seed = each(0..100)
   roster = random_roster(seed, most_shifts: 12, most_volunteers: 30)
   expect_readable(roster)
   expect_readable(with_awkward_names(roster, seed))
 }
 
-test "a ring or chain of any length can be read" {
+test "a ring or chain of any length can be followed" {
   people = each(2, 3, 4, 5, 6, 7, 8, 9, 10, 11, 12, 13, 17, 30)
   roster = one_long_swap(people, is_ring: each(true, false))
   expect_readable(roster)

@@ -94,8 +94,15 @@ fn winding(parts: Parts, max_width: Int) -> Diagram {
 // Rings are a little wider than they're tall, as their stops are.
 const flatness = 0.78
 
-// An arc is drawn as this many straight pieces, before its ends are trimmed.
-const arc_pieces = 48
+// An arc is drawn as straight pieces, and its ends are trimmed by whole pieces. So none may be
+// long, or the arrow would stop well short of its stop.
+const fewest_pieces = 48
+const longest_piece = 9.5
+
+fn arc_pieces(radius: Int, arc_count: Int) -> Int {
+  length = tau * F64(radius) / F64(arc_count)
+  max((length / longest_piece).ceil().to_int() else panic("an arc is finite"), fewest_pieces)
+}
 
 // `turns` is how far round to go, clockwise from the left.
 fn on_ellipse(radius: Int, turns: F64) -> Point {
@@ -133,8 +140,9 @@ fn round(parts: Parts, radius: Int) -> Diagram? {
 
   // A pair sits side by side, and any other ring starts at the top.
   start = if count == 2 { 0.0 } else { 0.25 }
-  arcs = List.filled_by(count, at => List.filled_by(arc_pieces + 1, piece => {
-    on_ellipse(radius, start + F64(at * arc_pieces + piece) / F64(count * arc_pieces))
+  pieces = arc_pieces(radius, count)
+  arcs = List.filled_by(count, at => List.filled_by(pieces + 1, piece => {
+    on_ellipse(radius, start + F64(at * pieces + piece) / F64(count * pieces))
   }))
 
   var diagram = Diagram { stops: arcs.map(arc => parts.stop.centered_on(arc[0])), arrows: [] }

@@ -160,3 +160,8 @@ test "a ring or chain of any length can be followed" {
   expect_readable(roster)
   expect_readable(with_awkward_names(roster, people))
 }
+
+// An arrow on this notice used to start more than 15 pixels from its box.
+test "arrows reach their boxes on a large circle" {
+  expect_readable(with_awkward_names(random_roster(692, most_shifts: 12, most_volunteers: 30), 692))
+}

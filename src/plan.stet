@@ -16,12 +16,28 @@ pub fn Plan.new(take roster: Roster) -> Plan {
   Plan { roster, swaps: proposed }
 }
 
-pub fn Plan.moves(self) -> List<Move> { @swaps.flat_map(swap => swap.moves) }
+pub fn Plan.moves(self) -> List<Move> {
+  claim safety.keeps_rules(@roster, result)
+
+  proof safety.sound_swaps_keep_rules(@roster, @swaps)
+  @swaps.flat_map(swap => swap.moves)
+}
 
 // How many people each shift has once every swap is made.
 pub fn Plan.headcounts(self) -> List<Int> {
+  claim result.size == @roster.shifts.size
+  claim every id, shift in @roster.shifts {
+    result[id] == shift.staffed + safety.gain(@moves(), id)
+  }
+
+  moves = @moves()
   var headcounts: List<Int> = @roster.shifts.map(shift => Int(shift.staffed))
-  for move in @moves() {
+  for at, move in moves {
+    invariant headcounts.size == @roster.shifts.size
+    invariant every id, shift in @roster.shifts {
+      headcounts[id] == shift.staffed + safety.gain(moves[..at], id)
+    }
+
     headcounts[move.from] -= 1
     headcounts[move.to] += 1
   }

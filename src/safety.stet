@@ -113,7 +113,7 @@ pub fn check(roster: Roster, swaps: [Swap]) -> Bool {
 // The check only looks at the ends of chains. What follows proves that this is enough, by counting
 // heads as a shift's leader would.
 
-spec fn gain(moves: [Move], shift: Int) -> Int {
+pub spec fn gain(moves: [Move], shift: Int) -> Int {
   moves.count(move => move.to == shift) - moves.count(move => move.from == shift)
 }
 
@@ -132,6 +132,37 @@ pub proof fn staffing_holds(roster: Roster, swaps: [Swap], called_off: [Swap], i
   claim if after < shift.staffed { after >= shift.minimum }
 
   gain_is_bounded(swaps, called_off, id)
+}
+
+// The spec's rules for any list of moves, however it might be split into swaps.
+pub spec fn keeps_rules(roster: Roster, moves: [Move]) -> Bool {
+  (every move in moves { is_agreed(roster, move) })
+    and is_one_for_one(moves)
+    and every id, shift in roster.shifts { may_end_with(shift, shift.staffed + gain(moves, id)) }
+}
+
+pub spec fn may_end_with(shift: Shift, headcount: Int) -> Bool {
+  headcount <= shift.places and (headcount >= shift.staffed or headcount >= shift.minimum)
+}
+
+pub proof fn sound_swaps_keep_rules(roster: Roster, swaps: [Swap]) {
+  require are_sound(roster, swaps)
+
+  spec moves = swaps.flat_map(swap => swap.moves)
+  claim keeps_rules(roster, moves)
+
+  prove every id, shift in roster.shifts {
+    may_end_with(shift, shift.staffed + gain(moves, id))
+  } by {
+    staffing_holds(roster, swaps, [], id)
+    gains_add_up(swaps, id)
+  }
+}
+
+proof fn gains_add_up(swaps: [Swap], shift: Int) {
+  claim gain(swaps.flat_map(swap => swap.moves), shift) == total_gain(swaps, [], shift)
+
+  if swaps.size > 0 { gains_add_up(swaps[..swaps.size - 1], shift) }
 }
 
 proof fn gain_is_bounded(swaps: [Swap], called_off: [Swap], shift: Int) {

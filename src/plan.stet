@@ -1,19 +1,37 @@
 // The answer to a roster. Everything that's shown to people is drawn from a Plan, and a Plan can
 // only be made here.
 import ./assignment { Move }
+import ./ceiling { Prices }
+import ./pricing
 import ./roster { Roster }
 import ./safety
 import ./swaps { Swap }
 
-pub type Plan { pub readonly roster: Roster, pub readonly swaps: List<Swap> }
+pub type Plan {
+  pub readonly roster: Roster,
+  pub readonly swaps: List<Swap>,
+  prices: Prices,  // These are only kept as the evidence for `no_plan_is_better`.
+}
   claim safety.are_sound(@roster, @swaps)
+  claim ceiling.is_reached(@roster, @prices, @swaps.flat_map(swap => swap.moves))
 
 pub fn Plan.new(take roster: Roster) -> Plan {
   claim result.roster == old roster
 
   proposed = swaps.separate(assignment.best_moves(roster), roster.shifts.size)
   if not safety.check(roster, proposed) { panic("the solver's swaps break the rules") }
-  Plan { roster, swaps: proposed }
+
+  moves = proposed.flat_map(swap => swap.moves)
+  prices = pricing.find(roster, moves) else panic("there's a better plan than the solver's")
+  if not ceiling.check(roster, prices, moves) { panic("the plan doesn't reach its ceiling") }
+  Plan { roster, swaps: proposed, prices }
+}
+
+pub proof fn no_plan_is_better(plan: Plan, other: [Move]) {
+  require safety.keeps_rules(plan.roster, other)
+  claim ceiling.is_no_better(plan.roster, other, plan.moves())
+
+  ceiling.nothing_is_better(plan.roster, plan.prices, plan.moves(), other)
 }
 
 pub fn Plan.moves(self) -> List<Move> {

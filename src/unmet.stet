@@ -31,9 +31,24 @@ spec fn is_listed(listed: [Unmet], volunteer: Int, shift: Int) -> Bool {
   any request in listed { request.volunteer == volunteer and request.kept.has(shift) }
 }
 
+spec fn is_received(moves: [Move], volunteer: Int, shift: Int) -> Bool {
+  any move in moves { move.volunteer == volunteer and move.to == shift }
+}
+
+// The request names just the offers that weren't traded, and has a refusal for just the
+// replacements that weren't received.
+spec fn is_complete(roster: Roster, moves: [Move], request: Unmet) -> Bool {
+  id = request.volunteer
+  person = roster.volunteers.get(id) else return false
+  request.kept == person.offers.filter(shift => not is_traded(moves, id, shift))
+    and request.refusals.map(refusal => refusal.wanted)
+      == person.accepts.filter(shift => not is_received(moves, id, shift))
+}
+
 fn request_of(roster: Roster, id: VolunteerId, moves: [Move], headcounts: [Int]) -> Unmet {
   require id < roster.volunteers.size
   claim result.volunteer == id
+  claim is_complete(roster, moves, result)
   claim every shift in roster.volunteers[id].offers {
     result.kept.has(shift) != is_traded(moves, id, shift)
   }
@@ -59,11 +74,22 @@ pub fn requests(plan: Plan) -> List<Unmet> {
     }
   }
 
+  // Nothing else is listed, nobody is listed twice, and no reason is left out.
+  claim every request in result {
+    request.kept.size > 0 and is_complete(plan.roster, plan.moves(), request)
+  }
+
+  claim result.all_distinct(request => request.volunteer)
+
   moves = plan.moves()
   headcounts = plan.headcounts()
   var found = List<Unmet>()
   for id in 0..plan.roster.volunteers.size {
     invariant every listed in found { listed.volunteer < id }
+    invariant found.all_distinct(listed => listed.volunteer)
+    invariant every listed in found {
+      listed.kept.size > 0 and is_complete(plan.roster, moves, listed)
+    }
 
     // The claim already holds for the volunteers before this one.
     invariant every done in 0..id {

@@ -36,7 +36,7 @@ test "someone who trades one of two shifts is listed for the other" {
   expect requests(Plan(roster)) == [Unmet { volunteer: 0, kept: [0], refusals: [] }]
 }
 
-test "every reason is true once the swaps are made" {
+test "no reason is left out, and each is true once the swaps are made" {
   for seed in 0..1_000 {
     roster = random_roster(seed, most_shifts: 12, most_volunteers: 30)
     plan = Plan(roster)
@@ -49,10 +49,15 @@ test "every reason is true once the swaps are made" {
     )
     for unmet in requests(plan) {
       person = roster.volunteers[unmet.volunteer]
+      received = moves.filter(m => m.volunteer == unmet.volunteer).map(m => m.to)
+      expect (received + unmet.refusals.map(refusal => refusal.wanted)).sorted()
+        == person.accepts.sorted()
+
       for refusal in unmet.refusals {
         wanted = roster.shifts[refusal.wanted]
         expect match refusal.obstacle {
-          :lacks_skills(skills) => skills.all(s => wanted.needs.has(s) and not person.skills.has(s))
+          :lacks_skills(skills) =>
+            skills.size > 0 and skills == wanted.needs.filter(s => not person.skills.has(s))
           :full => after[refusal.wanted] == wanted.places
           :cannot_be_spared => after[refusal.wanted] < wanted.places
             and unmet.kept.all(id => after[id] <= roster.shifts[id].minimum)

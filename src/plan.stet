@@ -12,10 +12,12 @@ pub type Plan {
   pub readonly swaps: List<Swap>,
   prices: Prices,  // These are only kept as the evidence for `no_plan_is_better`.
 }
+  claim @roster.is_consistent()
   claim safety.are_sound(@roster, @swaps)
   claim ceiling.is_reached(@roster, @prices, @swaps.flat_map(swap => swap.moves))
 
 pub fn Plan.new(take roster: Roster) -> Plan {
+  require roster.is_consistent()
   claim result.roster == old roster
 
   proposed = swaps.separate(assignment.best_moves(roster), roster.shifts.size)

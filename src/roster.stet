@@ -36,6 +36,14 @@ pub fn Volunteer.is_qualified_for(self, shift: Shift) -> Bool {
   shift.needs.all(skill => @skills.has(skill))
 }
 
+// Every shift that a volunteer names exists, and nobody both offers and accepts the same one.
+pub fn Roster.is_consistent(self) -> Bool {
+  @volunteers.all(volunteer => {
+    volunteer.offers.all(shift => shift < @shifts.size and not volunteer.accepts.has(shift))
+      and volunteer.accepts.all(shift => shift < @shifts.size)
+  })
+}
+
 // How many volunteers offer each shift.
 pub fn Roster.offer_counts(self) -> List<Int> {
   var counts = List.filled(@shifts.size, 0)

@@ -1,7 +1,11 @@
 // The requests that a plan doesn't meet, and what stands in their way.
 import ./assignment { Move }
+import ./ceiling
 import ./plan { Plan }
 import ./roster { Roster, Shift, ShiftId, Volunteer, VolunteerId }
+import ./safety
+
+part proofs/unmet
 
 pub type Obstacle =
   | lacks_skills(List<Text>)
@@ -45,10 +49,46 @@ spec fn is_complete(roster: Roster, moves: [Move], request: Unmet) -> Bool {
       == person.accepts.filter(shift => not is_received(moves, id, shift))
 }
 
+spec fn headcount(roster: Roster, moves: [Move], shift: Int) -> Int {
+  (roster.shifts.get(shift)?.staffed else 0) + safety.gain(moves, shift)
+}
+
+// The obstacle is really there, once all the moves are made.
+spec fn is_true(
+  roster: Roster,
+  moves: [Move],
+  volunteer: Int,
+  kept: [ShiftId],
+  refusal: Refusal,
+) -> Bool {
+  person = roster.volunteers.get(volunteer) else return false
+  wanted = roster.shifts.get(refusal.wanted) else return false
+  missing = wanted.needs.filter(skill => not person.skills.has(skill))
+  match refusal.obstacle {
+    :lacks_skills(skills) => skills.size > 0 and skills == missing
+    :full => missing.size == 0 and headcount(roster, moves, refusal.wanted) == wanted.places
+    :cannot_be_spared => missing.size == 0
+      and headcount(roster, moves, refusal.wanted) < wanted.places
+      and every id in kept {
+        id < roster.shifts.size and headcount(roster, moves, id) <= roster.shifts[id].minimum
+      }
+  }
+}
+
 fn request_of(roster: Roster, id: VolunteerId, moves: [Move], headcounts: [Int]) -> Unmet {
   require id < roster.volunteers.size
   claim result.volunteer == id
   claim is_complete(roster, moves, result)
+  claim every refusal in result.refusals {
+    refusal.wanted < roster.shifts.size
+      and refusal.wanted < headcounts.size
+      and refusal.obstacle == obstacle(
+        roster.volunteers[id],
+        roster.shifts[refusal.wanted],
+        headcounts[refusal.wanted],
+      )
+  }
+
   claim every shift in roster.volunteers[id].offers {
     result.kept.has(shift) != is_traded(moves, id, shift)
   }
@@ -81,6 +121,13 @@ pub fn requests(plan: Plan) -> List<Unmet> {
 
   claim result.all_distinct(request => request.volunteer)
 
+  // Every reason is true.
+  claim every request in result {
+    every refusal in request.refusals {
+      is_true(plan.roster, plan.moves(), request.volunteer, request.kept, refusal)
+    }
+  }
+
   moves = plan.moves()
   headcounts = plan.headcounts()
   var found = List<Unmet>()
@@ -91,7 +138,13 @@ pub fn requests(plan: Plan) -> List<Unmet> {
       listed.kept.size > 0 and is_complete(plan.roster, moves, listed)
     }
 
-    // The claim already holds for the volunteers before this one.
+    invariant every listed in found {
+      every refusal in listed.refusals {
+        is_true(plan.roster, moves, listed.volunteer, listed.kept, refusal)
+      }
+    }
+
+    // The first claim already holds for the volunteers before this one.
     invariant every done in 0..id {
       every shift in plan.roster.volunteers[done].offers {
         is_listed(found, done, shift) != is_traded(moves, done, shift)
@@ -99,6 +152,12 @@ pub fn requests(plan: Plan) -> List<Unmet> {
     }
 
     request = request_of(plan.roster, id, moves, headcounts)
+    prove every refusal in request.refusals {
+      is_true(plan.roster, moves, id, request.kept, refusal)
+    } by {
+      reason_is_true(plan, request, refusal, headcounts[refusal.wanted])
+    }
+
     if not request.kept.is_empty() { found.push(request) }
   }
 

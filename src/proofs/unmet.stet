@@ -1,0 +1,56 @@
+// Why "can't spare anyone" is true, although the code never looks: otherwise one more move could be
+// added to the plan, and no plan is better.
+part of unmet
+
+proof fn reason_is_true(plan: Plan, request: Unmet, refusal: Refusal, people: Int) {
+  require is_complete(plan.roster, plan.moves(), request), request.refusals.has(refusal)
+  require refusal.wanted < plan.roster.shifts.size, request.volunteer < plan.roster.volunteers.size
+  require people == headcount(plan.roster, plan.moves(), refusal.wanted)
+  require Int.min_value() <= people <= Int.max_value()
+  require refusal.obstacle == obstacle(
+    plan.roster.volunteers[request.volunteer],
+    plan.roster.shifts[refusal.wanted],
+    people,
+  )
+  claim is_true(plan.roster, plan.moves(), request.volunteer, request.kept, refusal)
+
+  spec roster = plan.roster
+  prove request.refusals.map(each => each.wanted).has(refusal.wanted)
+  prove safety.may_end_with(roster.shifts[refusal.wanted], people)
+  if refusal.obstacle is :cannot_be_spared {
+    prove every from in request.kept {
+      from < roster.shifts.size
+        and headcount(roster, plan.moves(), from) <= roster.shifts[from].minimum
+    } by {
+      no_move_is_left(plan, Move { volunteer: request.volunteer, from, to: refusal.wanted })
+    }
+  }
+}
+
+proof fn no_move_is_left(best: Plan, move: Move) {
+  require safety.is_agreed(best.roster, move)
+  require not is_traded(best.moves(), move.volunteer, move.from)
+  require not is_received(best.moves(), move.volunteer, move.to)
+  require headcount(best.roster, best.moves(), move.to) < best.roster.shifts[move.to].places
+  claim headcount(best.roster, best.moves(), move.from) <= best.roster.shifts[move.from].minimum
+
+  spec moves = best.moves()
+  if headcount(best.roster, moves, move.from) > best.roster.shifts[move.from].minimum {
+    one_more_keeps_rules(best.roster, moves, move)
+    plan.no_plan_is_better(best, moves + [move])
+    one_more_is_better(best.roster, moves, move)
+  }
+}
+
+proof fn one_more_keeps_rules(roster: Roster, moves: [Move], move: Move) {
+  require safety.keeps_rules(roster, moves), safety.is_agreed(roster, move)
+  require not is_traded(moves, move.volunteer, move.from)
+  require not is_received(moves, move.volunteer, move.to)
+  require headcount(roster, moves, move.to) < roster.shifts[move.to].places
+  require headcount(roster, moves, move.from) > roster.shifts[move.from].minimum
+  claim safety.keeps_rules(roster, moves + [move])
+}
+
+proof fn one_more_is_better(roster: Roster, moves: [Move], move: Move) {
+  claim not ceiling.is_no_better(roster, moves + [move], moves)
+}

@@ -75,15 +75,41 @@ fn best_score(roster: Roster, offers: [(VolunteerId, ShiftId)], edit moves: List
   best
 }
 
+fn best_possible(roster: Roster) -> Score {
+  var offers = List<(VolunteerId, ShiftId)>(), tried = List<Move>()
+  for id, volunteer in roster.volunteers {
+    for shift in volunteer.offers { offers.push((id, shift)) }
+  }
+
+  best_score(roster, offers, edit tried)
+}
+
 test "no plan is better, on small rosters where every plan can be tried" {
   for seed in 0..3_000 {
     roster = random_roster(seed, most_shifts: 5, most_volunteers: 7)
-    var offers = List<(VolunteerId, ShiftId)>(), tried = List<Move>()
-    for id, volunteer in roster.volunteers {
-      for shift in volunteer.offers { offers.push((id, shift)) }
+    expect (seed, score(roster, best_moves(roster))) == (seed, best_possible(roster))
+  }
+}
+
+// The teams share no shift, so their best scores add up.
+test "no plan is better, on a month of 40 small teams with up to 4 offers each" {
+  seed = each(0..50)
+  var month = Roster { shifts: [], volunteers: [] }, total: Score = (0, 0, 0, 0)
+  for number in 0..40 {
+    team = random_roster(seed * 40 + number, most_shifts: 7, most_volunteers: 6, most_offers: 4)
+    first = month.shifts.size
+    month.shifts.extend(team.shifts)
+    for person in team.volunteers {
+      month.volunteers.push(Volunteer {
+        ..person,
+        offers: person.offers.map(shift => ShiftId(first + shift)),
+        accepts: person.accepts.map(shift => ShiftId(first + shift)),
+      })
     }
 
-    expect (seed, score(roster, best_moves(roster)))
-      == (seed, best_score(roster, offers, edit tried))
+    best = best_possible(team)
+    total = (total.0 + best.0, total.1 + best.1, total.2 + best.2, total.3 + best.3)
   }
+
+  expect score(month, best_moves(month)) == total
 }

@@ -7,3 +7,15 @@ test "the solver's swaps pass the check, and hold all of its moves" {
     expect Set.of(moves) == Set.of(assignment.best_moves(roster))
   }
 }
+
+// Making a Plan panics unless it's shown to be a best one.
+test "a month's plan is shown to be a best one, and its rings come first, longest first" (
+  seed: u32,
+) {
+  plan = Plan(random_roster(seed, most_shifts: 120, most_volunteers: 300, most_offers: 5))
+  for at in 1..plan.swaps.size {
+    (earlier, later) = (plan.swaps[at - 1], plan.swaps[at])
+    expect earlier.is_ring() or not later.is_ring()
+    expect earlier.is_ring() != later.is_ring() or earlier.moves.size >= later.moves.size
+  }
+}

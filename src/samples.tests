@@ -9,14 +9,19 @@ pub fn request(name: Str, take offers: List<ShiftId>, take accepts: List<ShiftId
   Volunteer { name, offers, accepts }
 }
 
-// Mixes full, vacant and understaffed shifts, two skills, and volunteers with 0 to 2 offers.
-pub fn random_roster(seed: Int, most_shifts: Int, most_volunteers: Int) -> Roster {
+// Mixes full, vacant and understaffed shifts, two skills, and volunteers with no offer or several.
+pub fn random_roster(
+  seed: Int,
+  most_shifts: Int,
+  most_volunteers: Int,
+  most_offers: Int = 2,
+) -> Roster {
   var rng = random.new(seed), volunteers = List<Volunteer>()
   shift_count = rng.between(2, most_shifts)
   for number in 0..rng.between(0, most_volunteers) {
     var order = List.filled_by(shift_count, id => ShiftId(id))
     rng.shuffle(edit order)
-    offer_count = if rng.chance(0.7) { 1 } else { rng.between(0, 2) }
+    offer_count = if rng.chance(0.7) { 1 } else { rng.between(0, min(most_offers, shift_count)) }
     volunteers.push(Volunteer {
       name: "Person {number}",
       skills: random_skills(edit rng, 0.7),

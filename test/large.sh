@@ -23,3 +23,40 @@ grep -qF ">10,000 of 10,000 volunteers can move" many.svg
 roster 3000 3000 0 | "$PROGRAM" > one.svg
 grep -qF ">3,000 of 3,000 volunteers can move, in 1 ring.<" one.svg
 [ "$(grep -c '<polygon' one.svg)" = 3000 ]
+
+# Writes 2,000 teams of five, of whom three in five can move at best. The drivers Ann and Ben want
+# to leave the desk for a van, but half of them must stay, for want of either vacant places or spare
+# people. Cy offers two shifts, and can always trade one with Di. Eve lacks the skill that she needs.
+# Everyone but Eve also accepts a shift of some other team.
+teams() {
+  awk -v vacant="$1" -v spare="$2" 'function other() { return int(rand() * 2000) }
+  BEGIN {
+    srand(1)
+    for (t = 0; t < 2000; t++) {
+      printf "shift: Desk %d\nplaces: 3\nminimum: %d\n", t, 3 - spare
+      printf "shift: Van %d\nplaces: 3\nvacant: %d\nneeds: driving\n", t, vacant
+      printf "shift: Freezer %d\nplaces: 1\nvacant: 1\nneeds: lifting\n", t
+      printf "shift: Kitchen %d\nplaces: 1\nshift: Store %d\nplaces: 1\n", t, t
+      printf "shift: Pantry %d\nplaces: 1\n", t
+      printf "volunteer: Ann %d\nskills: driving\noffers: Desk %d\naccepts: Van %d, Van %d\n", t, t, other(), t
+      printf "volunteer: Ben %d\nskills: driving\noffers: Desk %d\naccepts: Van %d, Van %d\n", t, t, other(), t
+      printf "volunteer: Cy %d\noffers: Store %d, Kitchen %d\naccepts: Pantry %d, Pantry %d\n", t, t, t, other(), t
+      printf "volunteer: Di %d\noffers: Pantry %d\naccepts: Store %d, Kitchen %d\n", t, t, other(), t
+      printf "volunteer: Eve %d\noffers: Van %d\naccepts: Freezer %d\n", t, t, t
+    }
+  }'
+}
+
+# Takes the vacant places on each van, the spare people on each desk, and why a driver must stay.
+check_teams() {
+  teams "$1" "$2" | "$PROGRAM" --text > teams.txt
+  grep -q "^6,000 of 10,000 volunteers can move, .* and 2,000 chains\.$" teams.txt
+  [ "$(grep -c '^  Cy [0-9]* gives up' teams.txt)" = 2000 ]
+  [ "$(grep -c '^  Cy [0-9]* keeps' teams.txt)" = 2000 ]
+  [ "$(grep -c 'needs lifting\.$' teams.txt)" = 2000 ]
+  [ "$(grep -cE '^  (Ann|Ben) [0-9]+ keeps' teams.txt)" = 2000 ]
+  grep -q "Van [0-9]* $3" teams.txt
+}
+
+check_teams 1 2 "is full"
+check_teams 2 1 "has room, but Desk [0-9]* can't spare anyone"

@@ -41,6 +41,36 @@ test "more people count for more than more trades" {
   expect best_moves(roster).map(move => (move.from, move.to)) == [(0, 3), (4, 5), (5, 4), (3, 0)]
 }
 
+test "one more person counts for more than any number of trades" {
+  // As above, but the ring that Ann could join has many helpers, who each have another trade too.
+  helpers = each(2, 3, 10, 100)
+  var volunteers: List<Volunteer> = [request("Ann", [0], [1, 2]), request("Di", [1], [0])]
+  for at in 0..helpers {
+    (in_ring, other) = (2 + at, 2 + helpers + at)
+    next_in_ring = if at == helpers - 1 { 0 } else { in_ring + 1 }
+    next_other = 2 + helpers + (at + 1) % helpers
+    volunteers.push(request("Helper {at}", [in_ring, other], [next_in_ring, next_other]))
+  }
+
+  shifts = List.filled_by(2 + 2 * helpers, id => tight_shift("{id}"))
+  expect best_moves(Roster { shifts, volunteers }).any(move => move.volunteer == 1)
+}
+
+test "every place below a minimum is filled before any other" {
+  short = each(1..=6)
+  roster = Roster {
+    shifts: [
+      Shift { name: "Mon", places: 6, staffed: 6, minimum: 0 },
+      Shift { name: "Tue", places: 6, staffed: 0, minimum: 0 },
+      Shift { name: "Wed", places: short, staffed: 0, minimum: short },
+      Shift { name: "Thu", places: 6, staffed: 0, minimum: 0 },
+    ],
+    volunteers: List.filled_by(6, id => request("{id}", [0], [1, 2, 3])),
+  }
+
+  expect best_moves(roster).count(move => move.to == 2) == short
+}
+
 // The model below tries every plan, and is written from the spec's words.
 
 // People moved, shifts traded, places filled below a minimum, and minus the places left empty.

@@ -12,7 +12,10 @@ test "the solver's swaps pass the check, and hold all of its moves" {
 test "a month's plan is shown to be a best one, and its rings come first, longest first" (
   seed: u32,
 ) {
-  plan = Plan(random_roster(seed, most_shifts: 120, most_volunteers: 300, most_offers: 5))
+  leeway = 1 + seed % 3
+  plan = Plan(
+    random_roster(seed, most_shifts: 120, most_volunteers: 300, most_offers: 5, leeway: leeway)
+  )
   for at in 1..plan.swaps.size {
     (earlier, later) = (plan.swaps[at - 1], plan.swaps[at])
     expect earlier.is_ring() or not later.is_ring()

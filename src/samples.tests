@@ -15,6 +15,7 @@ pub fn random_roster(
   most_shifts: Int,
   most_volunteers: Int,
   most_offers: Int = 2,
+  leeway: Int = 1,  // Multiplies the most replacements, vacant places and spare people.
 ) -> Roster {
   var rng = random.new(seed), volunteers = List<Volunteer>()
   shift_count = rng.between(2, most_shifts)
@@ -26,14 +27,14 @@ pub fn random_roster(
       name: "Person {number}",
       skills: random_skills(edit rng, 0.7),
       offers: order[..offer_count],
-      accepts: order[offer_count..].first_items(rng.between(0, 3)),
+      accepts: order[offer_count..].first_items(rng.between(0, 3 * leeway)),
     })
   }
 
   shifts = List.filled_by(shift_count, id => {
     staffed = volunteers.count(volunteer => volunteer.offers.has(id)) + rng.below(2)
-    places = staffed + if rng.chance(0.4) { rng.between(1, 2) } else { 0 }
-    minimum = max(places - rng.below(4), 0)
+    places = staffed + if rng.chance(0.4) { rng.between(1, 2 * leeway) } else { 0 }
+    minimum = max(places - rng.below(4 * leeway), 0)
     Shift { name: "Shift {id}", places, staffed, minimum, needs: random_skills(edit rng, 0.15) }
   })
 

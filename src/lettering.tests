@@ -29,3 +29,11 @@ test "no letter is lost, and no line is too wide" (fragments: List<Fragment>, st
   expect paragraph.lines.join("").replace(" ", "") == text.replace(" ", "")
   expect paragraph.width <= 80
 }
+
+// Chromium draws this line 700.9 and 785.5 pixels wide in Liberation Sans, without kerning.
+test "widths agree with a browser's" {
+  characters = List.filled_by(94, at => "{Char(u8(33 + at))}").join("")
+  line = characters[..40] + " " + characters[40..]
+  expect Style.body.wrap(line, 1000).width == 701
+  expect Style.name.wrap(line, 1000).width == 786
+}

@@ -1,4 +1,6 @@
+import random
 import ./outline { Mistake }
+import ./samples { random_roster, with_awkward_names }
 
 fn complaint(source: Str) -> Text {
   _ = parse(source) catch Mistake(mistake) { return "{mistake.line}: {mistake.message}" }
@@ -140,4 +142,41 @@ test "a line isn't blamed for a later mistake" {
   expect refused_line("shift: A\nplaces: 0\nplaces: 1\n" + offer) == 3
   expect refused_line("shift: A\nplaces: 0\nshift: A\nplaces: 1\n" + offer) == 3
   expect refused_line("shift: A\nplaces: 1\n" + offer + offer) == 5
+}
+
+// A list is spread over two lines at random, and one of its items may be repeated.
+fn list_lines(key: Str, items: [Text], edit rng: random.Rng) -> Text {
+  cut = rng.between(0, items.size)
+  "{key}: {items[..cut].join(", ")}\n{key}: {(items[cut..] + items.first_items(1)).join(",")}\n"
+}
+
+fn written_out(roster: Roster, seed: Int) -> Text {
+  var rng = random.new(seed), shifts = "", people = ""
+  for shift in roster.shifts {
+    shifts.add("shift: {shift.name}\nminimum: {shift.minimum}\nplaces: {shift.places}\n")
+    shifts.add(
+      "vacant: {shift.places - shift.staffed}\n" + list_lines("needs", shift.needs, edit rng)
+    )
+  }
+
+  for person in roster.volunteers {
+    people.add("volunteer: {person.name}\n" + list_lines("skills", person.skills, edit rng))
+    people.add(list_lines("offers", person.offers.map(id => roster.shifts[id].name), edit rng))
+    people.add(list_lines("accepts", person.accepts.map(id => roster.shifts[id].name), edit rng))
+  }
+
+  "title: {roster.title}\n" + if rng.chance(0.5) { shifts + people } else { people + shifts }
+}
+
+test "a roster that's written out reads back the same" {
+  seed = each(0..100)
+  plain = random_roster(
+    seed,
+    most_shifts: 12,
+    most_volunteers: 30,
+    most_offers: 4,
+    leeway: 1 + seed * seed,
+  )
+  roster = with_awkward_names(plain, seed)
+  expect parse(written_out(roster, seed)) == roster
 }

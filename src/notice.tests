@@ -1,3 +1,4 @@
+import ./expected
 import ./picture { Picture }
 import ./reading { Trip, unspaced }
 import ./roster { Roster, Shift, Volunteer }
@@ -65,32 +66,9 @@ fn expected_trips(plan: Plan) -> List<Text> {
   trips.sorted()
 }
 
-fn expected_reason(plan: Plan, person: Volunteer, wanted: Int, kept: Str) -> Text {
-  shift = plan.roster.shifts[wanted]
-  missing = shift.needs.filter(skill => not person.skills.has(skill))
-  if not missing.is_empty() { return "{shift.name} needs {missing.join(" and ")}." }
-
-  gain = plan.moves().sum(move => Int(move.to == wanted) - Int(move.from == wanted))
-  if shift.staffed + gain == shift.places { return "{shift.name} is full." }
-  "{shift.name} has room, but {kept} can't spare anyone."
-}
-
 fn expected_panel(plan: Plan) -> Text {
-  var entries = ""
-  for id, person in plan.roster.volunteers {
-    own = plan.moves().filter(move => move.volunteer == id)
-    left_over = person.offers.filter(shift => not own.any(move => move.from == shift))
-    if left_over.is_empty() { continue }
-
-    kept = left_over.map(shift => plan.roster.shifts[shift].name).join(" and ")
-    entries.add("{person.name} keeps {kept}")
-    missed = person.accepts.filter(shift => not own.any(move => move.to == shift))
-    for wanted in missed { entries.add(expected_reason(plan, person, wanted, kept)) }
-    if missed.is_empty() {
-      entries.add("No {if own.is_empty() { "" } else { "other" }} replacement was listed.")
-    }
-  }
-
+  entries =
+    expected.unmet_entries(plan).map(entry => entry.heading + entry.reasons.join("")).join("")
   remark = if entries.is_empty() { "There are none." } else { "Please still come to these shifts." }
   unspaced("Unmet requests {remark} {entries}")
 }
@@ -124,9 +102,9 @@ fn expect_readable(roster: Roster) {
   // Apart from what the arrows lead to, there's only the heading, and the panel on the right.
   on_cards = trips.flat_map(trip => [trip.card, trip.from, trip.name, trip.to])
   others = reading.labels(image).filter(label => not on_cards.has(label))
-  var expected: List<Text> = [expected_heading(plan), expected_panel(plan)]
-  if trips.is_empty() { expected.insert(1, unspaced("Everyone keeps their shifts.")) }
-  expect others.map(label => label.words) == expected
+  var words: List<Text> = [expected_heading(plan), expected_panel(plan)]
+  if trips.is_empty() { words.insert(1, unspaced("Everyone keeps their shifts.")) }
+  expect others.map(label => label.words) == words
 
   side = others[others.size - 1].area
   expect (on_cards + others[1..others.size - 1]).all(label => label.area.right() < side.x)

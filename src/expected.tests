@@ -1,0 +1,36 @@
+// What people should be told about unmet requests, worked out without src/unmet.stet or
+// src/wording.stet.
+import ./plan { Plan }
+import ./roster { Volunteer }
+
+pub data Entry { heading: Text, reasons: List<Text> }
+
+fn reason(plan: Plan, person: Volunteer, wanted: Int, kept: Str) -> Text {
+  shift = plan.roster.shifts[wanted]
+  missing = shift.needs.filter(skill => not person.skills.has(skill))
+  if not missing.is_empty() { return "{shift.name} needs {missing.join(" and ")}." }
+
+  gain = plan.moves().sum(move => Int(move.to == wanted) - Int(move.from == wanted))
+  if shift.staffed + gain == shift.places { return "{shift.name} is full." }
+  "{shift.name} has room, but {kept} can't spare anyone."
+}
+
+pub fn unmet_entries(plan: Plan) -> List<Entry> {
+  var entries = List<Entry>()
+  for id, person in plan.roster.volunteers {
+    own = plan.moves().filter(move => move.volunteer == id)
+    left_over = person.offers.filter(shift => not own.any(move => move.from == shift))
+    if left_over.is_empty() { continue }
+
+    kept = left_over.map(shift => plan.roster.shifts[shift].name).join(" and ")
+    missed = person.accepts.filter(shift => not own.any(move => move.to == shift))
+    var reasons = missed.map(wanted => reason(plan, person, wanted, kept))
+    if missed.is_empty() {
+      reasons.push("No {if own.is_empty() { "" } else { "other " }}replacement was listed.")
+    }
+
+    entries.push(Entry { heading: "{person.name} keeps {kept}", reasons })
+  }
+
+  entries
+}

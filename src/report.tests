@@ -1,0 +1,35 @@
+import ./expected
+import ./samples { random_roster }
+
+// The lines after the title and the summary.
+fn expected_lines(plan: Plan) -> List<Text> {
+  (shifts, people) = (plan.roster.shifts, plan.roster.volunteers)
+  var lines = List<Text>()
+  for at, swap in plan.swaps {
+    emptied = swap.moves.first_where(move => not swap.moves.any(other => other.to == move.from))
+    lines.extend(["", "{if emptied is none { "Ring" } else { "Chain" }} {at + 1}"])
+    for move in swap.moves {
+      leaver = swap.moves.first_where(other => other.from == move.to)
+      taken = leaver.map(other => "{people[other.volunteer].name}'s place") else "a vacant place"
+      (name, from, to) = (people[move.volunteer].name, shifts[move.from].name, shifts[move.to].name)
+      lines.push("  {name} gives up {from} and takes {taken} on {to}.")
+    }
+
+    if emptied is some(move) {
+      lines.push("  A place on {shifts[move.from].name} is left empty.")
+    }
+  }
+
+  for at, entry in expected.unmet_entries(plan) {
+    if at == 0 { lines.extend(["", "Unmet requests"]) }
+    lines.push("  {entry.heading}.")
+    for reason in entry.reasons { lines.push("    {reason}") }
+  }
+
+  lines
+}
+
+test "the text has every trade and every reason" {
+  plan = Plan(random_roster(each(0..200), most_shifts: 20, most_volunteers: 40, most_offers: 3))
+  expect text(plan).lines()[2..].join("\n") == expected_lines(plan).join("\n")
+}

@@ -22,6 +22,11 @@ fn would_overwrite_input(options: Options) -> Bool {
 }
 
 fn main() -> u8 {
+  // Nothing is saved or printed unless the file was accepted, and the output isn't that file.
+  claim before io.save_or_print(_, _) {
+    parser.parse returned _ and would_overwrite_input returned false
+  }
+
   options = cli.read<Options>("swap-rings") catch e { return cli.report(e) }
   if would_overwrite_input(options) catch e { return io.report(2, "swap-rings: {e}") } {
     return cli.report(cli.invalid("swap-rings", "--out is the input file"))

@@ -21,6 +21,18 @@ grep -qF "Ann gives up Mon and takes Ben's place on Tue." out
 "$PROGRAM" week.txt -o notice.svg
 grep -qF ">Ring 1<" notice.svg
 
+# A link doesn't get the output past the rule that it never replaces the input.
+cp week.txt before.txt
+ln -s week.txt soft.txt
+ln week.txt hard.txt
+for names in "week.txt -o soft.txt" "soft.txt -o week.txt" "week.txt -o hard.txt"; do
+  code=0
+  "$PROGRAM" $names 2> err || code=$?
+  [ "$code" = 2 ]
+  grep -qF "is the input file" err
+  cmp week.txt before.txt
+done
+
 code=0
 printf 'title: \377' | "$PROGRAM" 2> err || code=$?
 [ "$code" = 1 ]

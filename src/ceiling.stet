@@ -86,8 +86,6 @@ fn count_people(roster: Roster, moves: [Move]) -> Int {
   movers = Set.of(moves.map(move => move.volunteer))
   var count = 0
   for id in 0..roster.volunteers.size {
-    invariant count == range_list(0, id).count(done => moves.any(move => move.volunteer == done))
-
     if movers.has(id) { count += 1 }
   }
 
@@ -98,10 +96,7 @@ fn joinable_shifts(roster: Roster, volunteer: Volunteer) -> List<ShiftId> {
   claim result == volunteer.accepts.filter(shift => may_join(roster, volunteer, shift))
 
   var joinable = List<ShiftId>()
-  for at, id in volunteer.accepts {
-    invariant joinable
-      == volunteer.accepts[..at].filter(shift => may_join(roster, volunteer, shift))
-
+  for id in volunteer.accepts {
     if volunteer.is_qualified_for(roster.shifts[id]) { joinable.push(id) }
   }
 

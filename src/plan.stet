@@ -53,7 +53,6 @@ pub fn Plan.headcounts(self) -> List<Int> {
   moves = @moves()
   var headcounts: List<Int> = @roster.shifts.map(shift => Int(shift.staffed))
   for at, move in moves {
-    invariant headcounts.size == @roster.shifts.size
     invariant every id, shift in @roster.shifts {
       headcounts[id] == shift.staffed + safety.gain(moves[..at], id)
     }

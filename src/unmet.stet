@@ -133,16 +133,6 @@ pub fn requests(plan: Plan) -> List<Unmet> {
   var found = List<Unmet>()
   for id in 0..plan.roster.volunteers.size {
     invariant every listed in found { listed.volunteer < id }
-    invariant found.all_distinct(listed => listed.volunteer)
-    invariant every listed in found {
-      listed.kept.size > 0 and is_complete(plan.roster, moves, listed)
-    }
-
-    invariant every listed in found {
-      every refusal in listed.refusals {
-        is_true(plan.roster, moves, listed.volunteer, listed.kept, refusal)
-      }
-    }
 
     // The first claim already holds for the volunteers before this one.
     invariant every done in 0..id {

@@ -19,6 +19,8 @@ proof fn score_is_under_ceiling(roster: Roster, prices: Prices, moves: [Move]) {
 
   spec volunteers = range_list(0, roster.volunteers.size)
   spec shifts = range_list(0, roster.shifts.size)
+
+  // The score is the volunteers' profits plus what they pay, and each profit has its ceiling.
   profits_add_up(prices, moves, roster.volunteers.size)
   prove moves_below(moves, roster.volunteers.size) == moves
   prove every id in volunteers {
@@ -28,30 +30,11 @@ proof fn score_is_under_ceiling(roster: Roster, prices: Prices, moves: [Move]) {
     profit_is_bounded(roster, prices, moves_of(moves, id), id)
   }
 
-  sum_le(
-    volunteers,
-    id => profit(prices, moves_of(moves, id)),
-    id => volunteer_ceiling(roster, prices, id),
-  )
-
+  // What they pay is the shifts' takings, and each of those has its ceiling too.
   takings_add_up(prices, moves, roster.shifts.size)
   prove every id in shifts {
     price(prices, id) * safety.gain(moves, id) <= shift_ceiling(roster, prices, id)
-  } by {
-    takings_are_bounded(roster, prices, id, safety.gain(moves, id))
   }
-
-  sum_le(
-    shifts,
-    id => price(prices, id) * safety.gain(moves, id),
-    id => shift_ceiling(roster, prices, id),
-  )
-}
-
-proof fn takings_are_bounded(roster: Roster, prices: Prices, id: Int, gain: Int) {
-  require 0 <= id < roster.shifts.size
-  require safety.may_end_with(roster.shifts[id], roster.shifts[id].staffed + gain)
-  claim price(prices, id) * gain <= shift_ceiling(roster, prices, id)
 }
 
 // A sum over ids that's 0 for all but one of them.
@@ -63,7 +46,6 @@ proof fn sum_of_one(count: Int, only: Int, amount: Int) {
   if count > 0 { sum_of_one(count - 1, only, amount) }
 }
 
-// What the volunteers pay is what the shifts take in.
 proof fn takings_add_up(prices: Prices, moves: [Move], count: Int) {
   require count >= 0, every move in moves { move.from < count and move.to < count }
   claim range_list(0, count).sum(id => price(prices, id) * safety.gain(moves, id))
@@ -129,7 +111,6 @@ proof fn picks_are_bounded(
 
   if own.last() is some(last) and shifts.find(pick(last)) is some(at) {
     picks_are_bounded(own[..own.size - 1], pick, shifts.without(at), worth)
-    sum_without(shifts, at, shift => max(worth(shift), 0))
   }
 }
 

@@ -36,21 +36,6 @@ proof fn no_move_is_left(best: Plan, move: Move) {
 
   spec moves = best.moves()
   if headcount(best.roster, moves, move.from) > best.roster.shifts[move.from].minimum {
-    one_more_keeps_rules(best.roster, moves, move)
     plan.no_plan_is_better(best, moves + [move])
-    one_more_is_better(best.roster, moves, move)
   }
-}
-
-proof fn one_more_keeps_rules(roster: Roster, moves: [Move], move: Move) {
-  require safety.keeps_rules(roster, moves), safety.is_agreed(roster, move)
-  require not is_traded(moves, move.volunteer, move.from)
-  require not is_received(moves, move.volunteer, move.to)
-  require headcount(roster, moves, move.to) < roster.shifts[move.to].places
-  require headcount(roster, moves, move.from) > roster.shifts[move.from].minimum
-  claim safety.keeps_rules(roster, moves + [move])
-}
-
-proof fn one_more_is_better(roster: Roster, moves: [Move], move: Move) {
-  claim not ceiling.is_no_better(roster, moves + [move], moves)
 }

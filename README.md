@@ -51,22 +51,46 @@ needn't be listed.
 
 ## How sure it is
 
-**Checked on every run,** before anything is written. The check is proved to hold the plan to these
-rules, and no plan can skip it. If the solver broke one, the program would stop.
+**Checked on every run,** before anything is written. The checks are proved to hold the plan to
+these rules, and no plan can skip them. If the solver broke one, the program would stop.
 - Whoever gives up a shift offered it, and receives exactly one that they accepted and are
   qualified for. Nobody gives up or receives the same shift twice.
 - Everyone in a ring or chain moves to the shift that the next person leaves.
 - A shift has a vacant place for each chain that ends there, and someone to spare for each that
   starts there.
+- No other plan within the rules moves more people, or moves as many and trades more shifts. The
+  check works out a ceiling that's proved to hold for every such plan, and this one has to reach it
+  (src/ceiling.stet).
 
-**Proved:**
-- In a plan that passes the check, no shift ends with more people than places, and none that loses
-  people ends below its minimum. That stays true if any of the rings and chains are called off.
-- Every offer is either traded or on the list of unmet requests, and never both.
+**Proved,** of any plan that passes those checks:
+- No shift ends with more people than places, and none that loses people ends below its minimum.
+  That stays true if any of the rings and chains are called off.
+- Every offer is either traded or on the list of unmet requests, and never both. The list has no
+  shift that wasn't offered, and nobody is on it twice.
+- Each person on that list has a reason for every shift that they accepted and didn't receive, and
+  for no other.
+- Each reason is true once all the swaps are made: they lack just the skills that are named, or the
+  shift is full, or it has room but none of the shifts that they keep can spare anyone.
+
+It's also proved that nothing is saved until the parser has accepted the file.
+
+The proofs about the plan begin with the roster as it was read, and end with the plan and the unmet
+list as data. They don't cover reading the file, or putting those into words and pictures, and they
+don't say that a run finishes.
 
 **Only tested:**
-- That no plan moves more people. It's compared with trying every plan on 3,000 small rosters, and
-  with known answers for up to 10,000 volunteers.
-- That the solver's plan passes the check, and that the reasons for unmet requests are true.
-- Reading the file, and all the wording and drawing, including that each arrow points to the right
-  place and nothing overlaps. Text is measured for Helvetica or Arial, and estimated outside ASCII.
+- That the solver's plan passes the checks, so that the program doesn't stop. That's tried on random
+  months of up to 300 volunteers with up to 5 offers each, and on rosters of 10,000 with known
+  answers, including vacant places, spare people, skills and second offers.
+- The choice among equally good plans (NOTES.md). It's compared with trying every plan, on 3,000
+  small rosters and on months that are made of 40 small teams. Taking the shortest rings first is
+  compared with a plain search.
+- Reading the file. Rosters that are written out read back the same, and for each pair of 19 faulty
+  passages, the earlier mistake is the one that's reported.
+- The notice. Tests read the finished SVG as a volunteer would, going by where things are on the
+  page. They follow each arrow from box to box through its name, read every line of the panel, and
+  look for anything that's covered, cut off or too faint. They take the widths of letters from the
+  program, whose ASCII widths are those of Helvetica or Arial, and whose others are estimates.
+- The plain text, whose trades and reasons are compared with the plan line by line.
+- That the output never replaces the input, even through a link, and that a failed save leaves the
+  old file.

@@ -33,6 +33,12 @@ for names in "week.txt -o soft.txt" "soft.txt -o week.txt" "week.txt -o hard.txt
   cmp week.txt before.txt
 done
 
+# Nor does reading the file from standard input.
+code=0
+"$PROGRAM" -o week.txt < week.txt 2> err || code=$?
+cmp week.txt before.txt
+[ "$code" = 2 ]
+
 code=0
 printf 'title: \377' | "$PROGRAM" 2> err || code=$?
 [ "$code" = 1 ]

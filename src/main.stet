@@ -27,6 +27,8 @@ fn main() -> u8 {
     parser.parse returned _ and would_overwrite_input returned false
   }
 
+  claim never uses files except [files.read, io.save_or_print]
+
   options = cli.read<Options>("swap-rings") catch e { return cli.report(e) }
   if would_overwrite_input(options) catch e { return io.report(2, "swap-rings: {e}") } {
     return cli.report(cli.invalid("swap-rings", "--out is the input file"))

@@ -21,23 +21,30 @@ grep -qF "Ann gives up Mon and takes Ben's place on Tue." out
 "$PROGRAM" week.txt -o notice.svg
 grep -qF ">Ring 1<" notice.svg
 
-# A link doesn't get the output past the rule that it never replaces the input.
+# However the input and the output are given, one never replaces the other.
 cp week.txt before.txt
 ln -s week.txt soft.txt
 ln week.txt hard.txt
-for names in "week.txt -o soft.txt" "soft.txt -o week.txt" "week.txt -o hard.txt"; do
-  code=0
-  "$PROGRAM" $names 2> err || code=$?
-  [ "$code" = 2 ]
-  grep -qF "is the input file" err
-  cmp week.txt before.txt
+for input in week.txt soft.txt hard.txt; do
+  for way in "" "<" "/dev/stdin <"; do
+    for output in week.txt ./week.txt soft.txt hard.txt; do
+      echo "$way $input -o $output"
+      code=0
+      eval '"$PROGRAM"' "$way $input -o $output" 2> err || code=$?
+      cmp "$input" before.txt
+      [ "$code" = 2 ]
+      grep -qF "is the input file" err
+    done
+
+    # Any other file is still replaced.
+    echo old > other.svg
+    eval '"$PROGRAM"' "$way $input -o other.svg"
+    cmp other.svg notice.svg
+  done
 done
 
-# Nor does reading the file from standard input.
-code=0
-"$PROGRAM" -o week.txt < week.txt 2> err || code=$?
-cmp week.txt before.txt
-[ "$code" = 2 ]
+cat week.txt | "$PROGRAM" -o piped.svg
+cmp piped.svg notice.svg
 
 code=0
 printf 'title: \377' | "$PROGRAM" 2> err || code=$?

@@ -39,6 +39,7 @@ The spec leaves these open. Each says what the program does today.
 - A line isn't blamed for what a later mistake may explain. If `shfit: Mon` is misspelled, that's
   what is reported, and not an earlier `offers: Mon`.
 - A file that isn't UTF-8 is refused as a whole, before any line is read.
-- The output never replaces the file that's named as the input.
+- `-o` never replaces the input, whether that's named or given by `<`. The program can't tell where
+  a pipe's text came from, so `cat week.txt | tmp/main -o week.txt` does replace it.
 - The notice has a fixed width, and is as tall as it needs to be. A ring that's too large for a
   circle winds in rows.

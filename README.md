@@ -92,5 +92,5 @@ don't say that a run finishes.
   look for anything that's covered, cut off or too faint. They take the widths of letters from the
   program, whose ASCII widths are those of Helvetica or Arial, and whose others are estimates.
 - The plain text, whose trades and reasons are compared with the plan line by line.
-- That the output never replaces the input, even through a link, and that a failed save leaves the
+- That `-o` never replaces the input, even through a link or `<`, and that a failed save leaves the
   old file.

@@ -16,9 +16,11 @@ data Options {
 Options is cli.Cli { file as "FILE", out as "-o --out" }
 
 fn would_overwrite_input(options: Options) -> Bool {
-  options.file is some(input)
-    and options.out is some(output)
-    and io.is_same_file(input.path(), output.path())
+  output = options.out?.path() else return false
+  input: Path = options.file?.path() else "/dev/stdin"
+
+  // A terminal may be both, since writing to it replaces nothing.
+  io.stat(output)?.kind == :file and io.is_same_file(input, output)
 }
 
 fn main() -> u8 {

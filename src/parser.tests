@@ -180,3 +180,10 @@ test "a roster that's written out reads back the same" {
   roster = with_awkward_names(plain, seed)
   expect parse(written_out(roster, seed)) == roster
 }
+
+test "a line break of another kind doesn't hide the lines after it" {
+  refusal = "there's an unusual line break, so end each line with LF or CR LF"
+  expect complaint("# March\rshift: Van\rplaces: 1\r") == "1: {refusal}"
+  expect complaint("shift: Van\nplaces: 1\n# The big one\u{2028}needs: driving") == "3: {refusal}"
+  expect complaint("volunteer: Ann\nskills: driving\u{b}offers: Mon") == "2: {refusal}"
+}

@@ -187,3 +187,31 @@ test "a line break of another kind doesn't hide the lines after it" {
   expect complaint("shift: Van\nplaces: 1\n# The big one\u{2028}needs: driving") == "3: {refusal}"
   expect complaint("volunteer: Ann\nskills: driving\u{b}offers: Mon") == "2: {refusal}"
 }
+
+const small_file = """
+  # A comment
+  title: March
+  shift: Big van
+  places: 12
+  # Another comment
+  needs: driving, first aid
+  volunteer: Ann
+  skills: Driving, lifting
+  offers: big van
+  """
+
+// These are all that Unicode says must break a line.
+const line_breaks = "\n\u{b}\u{c}\r\u{85}\u{2028}\u{2029}"
+
+test "however a line is ended, the file reads the same or is refused at that line" {
+  lines = small_file.lines()
+  at = each(1..lines.size)
+  for c in line_breaks.chars {
+    (before, after) = (lines[..at].join("\n"), lines[at..].join("\n"))
+    file = "{before}{c}{after}"
+    expect refused_line(file) == at or parse(file) == parse(small_file)
+
+    // Beside an ordinary line ending, it hides nothing.
+    expect parse("{before}{c}\n{c}{after}") == parse(small_file)
+  }
+}

@@ -38,6 +38,7 @@ The spec leaves these open. Each says what the program does today.
   mistake in a whole shift or volunteer is on the line with its name.
 - A line isn't blamed for what a later mistake may explain. If `shfit: Mon` is misspelled, that's
   what is reported, and not an earlier `offers: Mon`.
+- Lines end with LF or CR LF. Any other line break within a line, even a comment, is a mistake.
 - A file that isn't UTF-8 is refused as a whole, before any line is read.
 - `-o` never replaces the input, whether that's named or given by `<`. The program can't tell where
   a pipe's text came from, so `cat week.txt | tmp/main -o week.txt` does replace it.

@@ -47,8 +47,18 @@ pub fn Section.entries_for(self, key: Key) -> List<Entry> {
   @entries.filter(entry => entry.key == key)
 }
 
+fn is_line_break(c: Char) -> Bool { c is '\n'..='\r' | '\u{85}' | '\u{2028}' | '\u{2029}' }
+
 // Returns none for a blank line or a comment.
 fn read_entry(line: Int, source: Str) -> Entry? {
+  // Editors disagree on whether these end a line. Taken as a space, one would hide the next line.
+  if unicode.trim(source).chars.any(is_line_break) {
+    fail Mistake {
+      line,
+      message: "there's an unusual line break, so end each line with LF or CR LF",
+    }
+  }
+
   text = unicode.words(source).join(" ")
   if text.is_empty() or text.starts_with("#") { return none }
   if text.chars.any(c => c.is_unsafe_to_print()) {

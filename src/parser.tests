@@ -215,3 +215,10 @@ test "however a line is ended, the file reads the same or is refused at that lin
     expect parse("{before}{c}\n{c}{after}") == parse(small_file)
   }
 }
+
+test "a zero-width space doesn't make a different skill or name" {
+  roster = parse("shift: Van\nplaces: 1\nneeds: driving\nvolunteer: Ann\nskills: driving\u{200b}")
+  expect roster.volunteers[0].is_qualified_for(roster.shifts[0])
+  expect refused_line("volunteer: Ann\nvolunteer: Ann\u{200b}") == 2
+  expect complaint("volunteer: \u{200b}") == "1: the volunteer is blank"
+}

@@ -222,3 +222,27 @@ test "a zero-width space doesn't make a different skill or name" {
   expect refused_line("volunteer: Ann\nvolunteer: Ann\u{200b}") == 2
   expect complaint("volunteer: \u{200b}") == "1: the volunteer is blank"
 }
+
+// A soft hyphen, a zero-width space, both joiners and a non-joiner, a variation selector and a
+// byte-order mark.
+const invisible_chars = "\u{ad}\u{200b}\u{200d}\u{2060}\u{200c}\u{fe0f}\u{feff}"
+
+test "a character that can't be seen changes nothing, wherever it is" {
+  file = each(
+    small_file,
+    small_file + "\n\naccepts: , ",
+    small_file + "\nvolunteer: ann",
+    small_file + "\nshift: BIG  VAN\nplaces: 1",
+    small_file + "\nvolunteer: ",
+  )
+
+  for c in invisible_chars.chars {
+    for at in 0..=file.size {
+      pasted = "{file[..at]}{c}{file[at..]}"
+      expect (pasted, complaint(pasted).replace("{c}", "").words().list())
+        == (pasted, complaint(file).words().list())
+      roster = parse(pasted) catch _ { continue }
+      expect "{roster}".replace("{c}", "").replace(" ", "") == "{parse(file)}".replace(" ", "")
+    }
+  }
+}

@@ -39,6 +39,8 @@ The spec leaves these open. Each says what the program does today.
 - A line isn't blamed for what a later mistake may explain. If `shfit: Mon` is misspelled, that's
   what is reported, and not an earlier `offers: Mon`.
 - Lines end with LF or CR LF. Any other line break within a line, even a comment, is a mistake.
+- Characters that don't show, such as a zero-width space, are ignored when the file is read and
+  names or skills are compared. A name keeps them when it's drawn.
 - A file that isn't UTF-8 is refused as a whole, before any line is read.
 - `-o` never replaces the input, whether that's named or given by `<`. The program can't tell where
   a pipe's text came from, so `cat week.txt | tmp/main -o week.txt` does replace it.

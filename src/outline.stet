@@ -2,6 +2,7 @@
 // src/parser.stet.
 import system
 import unicode
+import ./spelling
 
 // Something wrong in the file, worded for the coordinator.
 pub data Mistake { line: Int, message: Text }
@@ -40,7 +41,7 @@ pub fn Entry.mistake(self, message: Str) -> Mistake { Mistake { line: @line, mes
 
 // The parts of the value between its commas, without any blank ones.
 pub fn Entry.items(self) -> List<Str> {
-  @value.split(',').map(item => item.trim()).filter(item => not item.is_empty())
+  @value.split(',').map(item => item.trim()).filter(item => not spelling.visible(item).is_empty())
 }
 
 pub fn Section.entries_for(self, key: Key) -> List<Entry> {
@@ -59,8 +60,10 @@ fn read_entry(line: Int, source: Str) -> Entry? {
     }
   }
 
+  shown = spelling.visible(source)
+  if shown.is_empty() or shown.starts_with("#") { return none }
+
   text = unicode.words(source).join(" ")
-  if text.is_empty() or text.starts_with("#") { return none }
   if text.chars.any(c => c.is_unsafe_to_print()) {
     fail Mistake { line, message: "there's an invisible control character" }
   }
@@ -68,7 +71,7 @@ fn read_entry(line: Int, source: Str) -> Entry? {
   (word, some(value)) = text.cut(':')
     else fail Mistake { line, message: "expected a key and a colon, as in \"shift: Mon sorting\"" }
 
-  key = Key.from_name(word.trim().lower_ascii()) else {
+  key = Key.from_name(spelling.visible(word).lower_ascii()) else {
     keys = Key.all.map(known => known.name).join(", ")
     fail Mistake { line, message: "\"{word.trim()}\" isn't one of the keys: {keys}" }
   }
@@ -88,7 +91,7 @@ fn Outline.cut_short(edit self, take mistake: Mistake) {
 
 fn Outline.add(edit self, take entry: Entry) {
   parent = entry.key.parent else {
-    if entry.value.is_empty() {
+    if spelling.visible(entry.value).is_empty() {
       @mistakes.push(entry.mistake("the {entry.key.name} is blank"))
     }
 

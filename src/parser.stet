@@ -2,11 +2,11 @@
 //
 // Every mistake is collected, so that the one on the earliest line can be reported. Whatever a
 // mistake leaves in doubt is assumed to be fine, so that an earlier line isn't blamed for it.
-import unicode
 import ./outline { Entry, Key, Mistake, Outline, Section }
 import ./roster { Roster, Shift, ShiftId, Volunteer }
+import ./spelling
 
-// Names and skills match whatever their case, so both maps are keyed by `unicode.name_key`.
+// Names and skills match whatever their case, so both maps are keyed by `spelling.key`.
 type Reader {
   mistakes: List<Mistake>,
   shifts: Map<Text, ShiftId?> = Map(),  // The id is none if a mistake leaves the name in doubt.
@@ -20,7 +20,7 @@ fn Reader.read_skills(edit self, entries: [Entry]) -> List<Text> {
   var skills = List<Text>()
   for entry in entries {
     for item in entry.items() {
-      skills.push_unique(@skills.get_or_insert(unicode.name_key(item), item))
+      skills.push_unique(@skills.get_or_insert(spelling.key(item), item))
     }
   }
 
@@ -31,7 +31,7 @@ fn Reader.read_shifts(edit self, entries: [Entry]) -> List<ShiftId> {
   var shifts = List<ShiftId>()
   for entry in entries {
     for item in entry.items() {
-      named = @shifts.get(unicode.name_key(item)) else {
+      named = @shifts.get(spelling.key(item)) else {
         @refuse(entry, "there's no shift called \"{item}\"")
         continue
       }
@@ -48,7 +48,7 @@ fn Reader.read_count(edit self, section: Section, key: Key, most: Size) -> Size?
   entries = section.entries_for(key)
   entry = try entries.first()
   if entries.get(1) is some(again) { @refuse(again, "\"{key.name}\" is given twice") }
-  if entry.value.to_int() is some(count) and 0 <= count <= most {
+  if spelling.visible(entry.value).to_int() is some(count) and 0 <= count <= most {
     return if entries.size == 1 { count } else { none }
   }
 
@@ -87,11 +87,11 @@ fn Reader.named_sections(edit self, sections: [Section], key: Key) -> List<Secti
   for section in sections {
     heading = section.heading
     if heading.key != key { continue }
-    if seen.add(unicode.name_key(heading.value)) {
+    if seen.add(spelling.key(heading.value)) {
       chosen.push(section)
     } else {
       @refuse(heading, "there's already a {key.name} called {heading.value}")
-      if key == :shift { @shifts[unicode.name_key(heading.value)] = none }
+      if key == :shift { @shifts[spelling.key(heading.value)] = none }
     }
   }
 
@@ -100,14 +100,12 @@ fn Reader.named_sections(edit self, sections: [Section], key: Key) -> List<Secti
 
 fn Reader.name_shifts(edit self, sections: [Section], unread_values: [Text]) {
   for id, section in sections {
-    _ = @shifts.get_or_insert(unicode.name_key(section.heading.value), ShiftId(id))
+    _ = @shifts.get_or_insert(spelling.key(section.heading.value), ShiftId(id))
   }
 
   // A list would split a name that has a comma, and a line that can't be read may name a shift.
   for name in sections.map(section => section.heading.value) + unread_values {
-    for part in name.split(',') {
-      _ = @shifts.get_or_insert(unicode.name_key(part.trim()), none)
-    }
+    for part in name.split(',') { _ = @shifts.get_or_insert(spelling.key(part.trim()), none) }
   }
 }
 

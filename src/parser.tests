@@ -246,3 +246,8 @@ test "a character that can't be seen changes nothing, wherever it is" {
     }
   }
 }
+
+test "an offer isn't blamed when the line that names its shift can't be read" {
+  expect refused_line("volunteer: Ann\noffers: Mon 9:30\nshift Mon 9:30\nplaces: 1") == 3
+  expect refused_line("volunteer: Ann\noffers: Mon\nshift: Mon\u{200e}\nplaces: 1") == 3
+}

@@ -251,3 +251,34 @@ test "an offer isn't blamed when the line that names its shift can't be read" {
   expect refused_line("volunteer: Ann\noffers: Mon 9:30\nshift Mon 9:30\nplaces: 1") == 3
   expect refused_line("volunteer: Ann\noffers: Mon\nshift: Mon\u{200e}\nplaces: 1") == 3
 }
+
+// Ways to get a shift's first line wrong. `?` stands for its name.
+const faulty_headings: List<Text> = [
+  "shfit: ?",
+  "shift ?",
+  "shift; ?",
+  "shift - ?",
+  "shift=?",
+  "- shift: ?",
+  "shift:\u{2028}?",
+  "?",
+  "?:",
+  "[?]",
+  "shift \"?\"",
+  "shift: ?\u{200e}",
+  "shift: \u{1b}?",
+  "shift: ?, early",
+]
+
+test "however a shift's first line is wrong, it's reported, and not the lines that name it" {
+  name = each("Mon", "Mon van", "Mon 9:30", "Cafe\u{301} (a.m.)", "山田", "🚐")
+  for faulty in faulty_headings {
+    shift = faulty.replace("?", name) + "\nplaces: 1"
+    expect (shift, refused_line("volunteer: Ann\noffers: {name}\n{shift}")) == (shift, 3)
+
+    // It doesn't explain another name, even one that's a part of its words.
+    for other in ["Tue", "on", "hift"] {
+      expect (shift, refused_line("volunteer: Ann\noffers: {other}\n{shift}")) == (shift, 2)
+    }
+  }
+}

@@ -37,7 +37,8 @@ The spec leaves these open. Each says what the program does today.
   person, or more offers than a shift has people. The first is the one on the earliest line, and a
   mistake in a whole shift or volunteer is on the line with its name.
 - A line isn't blamed for what a later mistake may explain. If `shfit: Mon` is misspelled, that's
-  what is reported, and not an earlier `offers: Mon`.
+  what is reported, and not an earlier `offers: Mon`. That goes for any line that can't be read and
+  has the shift's name in it.
 - Lines end with LF or CR LF. Any other line break within a line, even a comment, is a mistake.
 - Characters that don't show, such as a zero-width space, are ignored when the file is read and
   names or skills are compared. A name keeps them when it's drawn.

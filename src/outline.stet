@@ -34,7 +34,7 @@ pub data Section { heading: Entry, entries: List<Entry> = [], is_cut_short: Bool
 pub data Outline {
   sections: List<Section> = [],
   mistakes: List<Mistake> = [],
-  unread_values: List<Text> = [],  // What seems to follow the key, on each line that can't be read.
+  unread_lines: List<Text> = [],
 }
 
 pub fn Entry.mistake(self, message: Str) -> Mistake { Mistake { line: @line, message } }
@@ -79,11 +79,6 @@ fn read_entry(line: Int, source: Str) -> Entry? {
   Entry { line, key, value: value.trim() }
 }
 
-fn apparent_value(source: Str) -> Text {
-  text = unicode.words(source).join(" ")
-  text.cut(':').1 else text.cut(' ').1 else ""
-}
-
 fn Outline.cut_short(edit self, take mistake: Mistake) {
   @mistakes.push(mistake)
   if not @sections.is_empty() { @sections[@sections.size - 1].is_cut_short = true }
@@ -114,7 +109,7 @@ pub fn Outline.new(source: Str) -> Outline {
   for index, line in source.trim_prefix("\u{feff}").lines() {
     entry = read_entry(index + 1, line) catch mistake {
       outline.cut_short(mistake)
-      outline.unread_values.push(apparent_value(line))
+      outline.unread_lines.push(line)
       continue
     }
 

@@ -9,6 +9,7 @@ import ./spelling
 // Names and skills match whatever their case, so both maps are keyed by `spelling.key`.
 type Reader {
   mistakes: List<Mistake>,
+  unread: spelling.Passage,  // Any of the lines that can't be read may have been meant as a shift.
   shifts: Map<Text, ShiftId?> = Map(),  // The id is none if a mistake leaves the name in doubt.
   skills: Map<Text, Text> = Map(),
 }
@@ -32,7 +33,7 @@ fn Reader.read_shifts(edit self, entries: [Entry]) -> List<ShiftId> {
   for entry in entries {
     for item in entry.items() {
       named = @shifts.get(spelling.key(item)) else {
-        @refuse(entry, "there's no shift called \"{item}\"")
+        if not @unread.mentions(item) { @refuse(entry, "there's no shift called \"{item}\"") }
         continue
       }
 
@@ -98,27 +99,28 @@ fn Reader.named_sections(edit self, sections: [Section], key: Key) -> List<Secti
   chosen
 }
 
-fn Reader.name_shifts(edit self, sections: [Section], unread_values: [Text]) {
+fn Reader.name_shifts(edit self, sections: [Section]) {
   for id, section in sections {
     _ = @shifts.get_or_insert(spelling.key(section.heading.value), ShiftId(id))
   }
 
-  // A list would split a name that has a comma, and a line that can't be read may name a shift.
-  for name in sections.map(section => section.heading.value) + unread_values {
-    for part in name.split(',') { _ = @shifts.get_or_insert(spelling.key(part.trim()), none) }
+  // A list would split a name that has a comma.
+  for section in sections {
+    for part in section.heading.items() { _ = @shifts.get_or_insert(spelling.key(part), none) }
   }
 }
 
 pub fn parse(source: Str) -> Roster {
-  Outline { sections, mistakes, unread_values } = Outline(source)
-  var roster = Roster { shifts: [], volunteers: [] }, reader = Reader { mistakes }
+  Outline { sections, mistakes, unread_lines } = Outline(source)
+  var roster = Roster { shifts: [], volunteers: [] }
+  var reader = Reader { mistakes, unread: spelling.Passage(unread_lines) }
 
   titles = sections.filter(section => section.heading.key == :title)
   if titles.get(1) is some(again) { reader.refuse(again.heading, "\"title\" is given twice") }
   if titles.first() is some(title) { roster.title = title.heading.value }
 
   shift_sections = reader.named_sections(sections, :shift)
-  reader.name_shifts(shift_sections, unread_values)
+  reader.name_shifts(shift_sections)
   for section in shift_sections { roster.shifts.push(reader.read_shift(section)) }
   for section in reader.named_sections(sections, :volunteer) {
     roster.volunteers.push(reader.read_volunteer(section, roster.shifts))

@@ -20,5 +20,29 @@ pub fn visible(text: Str) -> Text {
 // Two names or skills are the same if their keys are, whatever their case.
 pub fn key(name: Str) -> Text { unicode.name_key(visible(name)) }
 
+// The key, with a space on each side of every word and of every other mark.
+fn spaced_out(text: Str) -> Text {
+  var spaced = ""
+  for c in key(text).chars {
+    if unicode.is_letter(c) or unicode.is_digit(c) {
+      spaced.push_char(c)
+    } else if not c.is_unsafe_to_print() {
+      spaced.add(" {c} ")
+    }
+  }
+
+  " {spaced.words().list().join(" ")} "
+}
+
+// Lines in which names can be looked for.
+pub type Passage { text: Text }
+
+pub fn Passage.new(lines: [Text]) -> Passage {
+  Passage { text: lines.map(line => spaced_out(line)).join("\n") }
+}
+
+// Whether a line has the name, and not just as a part of a longer word.
+pub fn Passage.mentions(self, name: Str) -> Bool { @text.contains(spaced_out(name)) }
+
 expect key("Caf\u{ad}e\u{200b}\u{301} \u{200b} BAR") == key("café bar")
 expect key("🏴\u{e0067}\u{e0062}\u{e0077}\u{e006c}\u{e0073}\u{e007f}") != key("🏴")

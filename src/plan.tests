@@ -1,4 +1,5 @@
-import ./samples { random_roster }
+import ./roster { Volunteer }
+import ./samples { random_roster, request, tight_shift }
 
 test "the solver's swaps pass the check, and hold all of its moves" {
   for seed in 0..1_000 {
@@ -21,4 +22,11 @@ test "a month's plan is shown to be a best one, and its rings come first, longes
     expect earlier.is_ring() or not later.is_ring()
     expect earlier.is_ring() != later.is_ring() or earlier.moves.size >= later.moves.size
   }
+}
+
+test "someone who trades with two people doesn't tie them into one ring" {
+  shifts = List.filled_by(4, id => tight_shift("{id}"))
+  ann = request("Ann", [0, 1], each([2, 3], [3, 2]))
+  volunteers: List<Volunteer> = [ann, request("Ben", [2], [1]), request("Cy", [3], [0])]
+  expect Plan(Roster { shifts, volunteers }).swaps.map(swap => swap.moves.size) == [2, 2]
 }

@@ -1,4 +1,5 @@
 import random
+import ./samples { random_roster }
 
 // Each pair of shifts is a move by a different volunteer.
 fn moves_along(pairs: [(Int, Int)]) -> List<Move> {
@@ -44,17 +45,35 @@ test "every move is in exactly one swap, which links up and repeats no shift" (
   }
 }
 
-// Tries every walk, one step longer each time.
+// Tries every walk, one step longer each time. A step is from any shift that someone gives up to
+// any that they take.
 fn shortest_ring(moves: [Move]) -> Int? {
-  var walks = Set.of(moves.map(move => (move.from, move.to)))
-  for steps in 1..=moves.size {
-    if walks.any(((start, end)) => start == end) { return steps }
+  steps = moves.flat_map(
+    one => moves
+      .filter(other => other.volunteer == one.volunteer)
+      .map(other => (one.from, other.to))
+  )
+
+  var walks = Set.of(steps)
+  for length in 1..=moves.size {
+    if walks.any(((start, end)) => start == end) { return length }
     walks = Set.of(walks.keys().flat_map(((start, end)) => {
-      moves.filter(move => move.from == end).map(move => (start, move.to))
+      steps.filter(step => step.0 == end).map(step => (start, step.1))
     }))
   }
 
   none
+}
+
+fn expect_shortest_rings_first(seed: Int, found: [Swap]) {
+  // Rings are returned longest first, and those of one size may have been taken in any order.
+  var left = found.flat_map(swap => swap.moves)
+  for ring in found.filter(swap => swap.is_ring()).reversed() {
+    expect (seed, shortest_ring(left)) == (seed, ring.moves.size)
+    left.retain(move => not ring.moves.has(move))
+  }
+
+  expect (seed, shortest_ring(left)) == (seed, none)
 }
 
 test "no ring is taken while a shorter one is left, and none is left in the chains" {
@@ -62,15 +81,19 @@ test "no ring is taken while a shorter one is left, and none is left in the chai
     var rng = random.new(seed)
     starts = List.filled_by(30, _ => rng.below(16))
     moves = moves_along(starts.map(from => (Int(from), (from + rng.between(1, 4)) % 16)))
-    rings = separate(moves, 16).filter(swap => swap.is_ring())
+    found = separate(moves, 16)
+    expect found.flat_map(swap => swap.moves).sorted_by(move => move.volunteer) == moves
+    expect_shortest_rings_first(seed, found)
+  }
+}
 
-    // Rings are returned longest first, and those of one size may have been taken in any order.
-    var left = copy moves
-    for ring in rings.reversed() {
-      expect (seed, shortest_ring(left)) == (seed, ring.moves.size)
-      left.retain(move => not ring.moves.has(move))
+test "that holds for people with several trades too, and nobody is in one swap twice" {
+  for seed in 0..300 {
+    roster = random_roster(seed, most_shifts: 16, most_volunteers: 40, most_offers: 5, leeway: 2)
+    found = separate(assignment.best_moves(roster), roster.shifts.size)
+    expect_shortest_rings_first(seed, found)
+    for swap in found {
+      expect Set.of(swap.moves.map(move => move.volunteer)).size == swap.moves.size
     }
-
-    expect shortest_ring(left) is none
   }
 }

@@ -26,7 +26,9 @@ The spec leaves these open. Each says what the program does today.
   on shifts that are below their minimum, and then leaves the fewest places empty.
 - The order of `accepts` isn't a preference, and any remaining tie is settled arbitrarily. The same
   file always gives the same notice.
-- The shortest rings are separated out first, so that fewer people depend on each other.
+- The shortest rings are separated out first, so that fewer people depend on each other. For
+  someone who trades several shifts, that decides which replaces which, and they're never in one
+  ring or chain twice.
 - Rings are numbered before chains, the longest first. The notice puts each where it first fits.
 - Someone who trades only some of their offers is both on an arrow and in the panel.
 - A volunteer with no offer is ignored. One with no replacement is listed as unmet.

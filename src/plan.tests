@@ -1,11 +1,15 @@
 import ./roster { Volunteer }
 import ./samples { random_roster, request, tight_shift }
 
-test "the solver's swaps pass the check, and hold all of its moves" {
+test "the solver's swaps pass the check, and everyone gives up and takes what it chose" {
   for seed in 0..1_000 {
     roster = random_roster(seed, most_shifts: 20, most_volunteers: 60)
     moves = Plan(roster).swaps.flat_map(swap => swap.moves)
-    expect Set.of(moves) == Set.of(assignment.best_moves(roster))
+    solved = assignment.best_moves(roster)
+    expect moves.map(move => (move.volunteer, move.from)).sorted()
+      == solved.map(move => (move.volunteer, move.from)).sorted()
+    expect moves.map(move => (move.volunteer, move.to)).sorted()
+      == solved.map(move => (move.volunteer, move.to)).sorted()
   }
 }
 

@@ -7,8 +7,10 @@ test "a best plan has prices, and has none once any ring or chain is left out" {
     best = assignment.best_moves(roster)
     expect find(roster, best) is some(prices) and ceiling.check(roster, prices, best)
 
-    for swap in swaps.separate(best, roster.shifts.size) {
-      expect find(roster, best.filter(move => not swap.moves.has(move))) is none
+    separated = swaps.separate(best, roster.shifts.size)
+    for left_out in separated {
+      others = separated.filter(swap => swap != left_out)
+      expect find(roster, others.flat_map(swap => swap.moves)) is none
     }
   }
 }

@@ -1,6 +1,6 @@
 // Separates the moves into rings and open chains.
 import ./assignment { Move }
-import ./roster { ShiftId }
+import ./roster { ShiftId, VolunteerId }
 
 // Each mover takes the place that the next one gives up. In a ring, the last takes the first one's
 // place. In a chain, the last takes a vacant place, and the first one's place is left empty.
@@ -10,8 +10,12 @@ pub fn Swap.first_shift(self) -> ShiftId { @moves[0].from }
 pub fn Swap.last_shift(self) -> ShiftId { @moves[@moves.size - 1].to }
 pub fn Swap.is_ring(self) -> Bool { @first_shift() == @last_shift() }
 
-// The moves that aren't in a swap yet, listed by the shift that they leave.
-type Pending { leaving: List<List<Move>> }
+// The trades that aren't in a swap yet. Any shift that someone joins may replace any that they
+// leave, so the two are only paired up into a move as a route passes through.
+type Pending {
+  leaving: List<List<VolunteerId>>,  // Who leaves each shift.
+  joining: List<List<ShiftId>>,      // What each volunteer joins.
+}
 
 // The fewest pending moves that lead from `start` to a goal. There's always at least one, so a
 // route from a shift to itself is a ring.
@@ -19,11 +23,14 @@ fn Pending.shortest_route(self, start: ShiftId, is_goal: fn(ShiftId) -> Bool) ->
   var reached_by = Map<ShiftId, Move>(), queue = Deque<ShiftId>()
   queue.push_back(start)
   while queue.pop_front() is some(shift) {
-    for move in @leaving[shift] {
-      if is_goal(move.to) { return trace_back(move, start, reached_by) }
-      if move.to != start and not reached_by.has(move.to) {
-        reached_by[move.to] = move
-        queue.push_back(move.to)
+    for volunteer in @leaving[shift] {
+      for to in @joining[volunteer] {
+        move = Move { volunteer, from: shift, to }
+        if is_goal(to) { return trace_back(move, start, reached_by) }
+        if to != start and not reached_by.has(to) {
+          reached_by[to] = move
+          queue.push_back(to)
+        }
       }
     }
   }
@@ -43,7 +50,11 @@ fn trace_back(last: Move, start: ShiftId, reached_by: Map<ShiftId, Move>) -> Lis
 }
 
 fn Pending.take_swap(edit self, take moves: List<Move>) -> Swap {
-  for move in moves { @leaving[move.from].retain(other => other != move) }
+  for move in moves {
+    @leaving[move.from].retain(volunteer => volunteer != move.volunteer)
+    @joining[move.volunteer].retain(shift => shift != move.to)
+  }
+
   Swap { moves }
 }
 
@@ -66,11 +77,9 @@ fn Pending.take_rings(edit self) -> List<Swap> {
 // relies on a place that another chain frees or refills.
 fn Pending.take_chains(edit self) -> List<Swap> {
   var chains = List<Swap>(), gains = List.filled(@leaving.size, 0)
-  for moves in @leaving {
-    for move in moves {
-      gains[move.from] -= 1
-      gains[move.to] += 1
-    }
+  for shift, volunteers in @leaving { gains[shift] -= volunteers.size }
+  for shifts in @joining {
+    for shift in shifts { gains[shift] += 1 }
   }
 
   for shift in 0..@leaving.size {
@@ -89,10 +98,19 @@ fn Pending.take_chains(edit self) -> List<Swap> {
   chains
 }
 
-// Returns the rings and then the chains, each with the longest first.
+// Returns the rings and then the chains, each with the longest first. Everyone gives up and takes
+// the same shifts as in `moves`, but they may be paired differently.
 pub fn separate(moves: [Move], shift_count: Size) -> List<Swap> {
-  var pending = Pending { leaving: List.filled(shift_count, List<Move>()) }
-  for move in moves { pending.leaving[move.from].push(move) }
+  volunteer_count = moves.map(move => move.volunteer + 1).max() else 0
+  var pending = Pending {
+    leaving: List.filled(shift_count, List<VolunteerId>()),
+    joining: List.filled(volunteer_count, List<ShiftId>()),
+  }
+
+  for move in moves {
+    pending.leaving[move.from].push(move.volunteer)
+    pending.joining[move.volunteer].push(move.to)
+  }
 
   rings = pending.take_rings()
   chains = pending.take_chains()

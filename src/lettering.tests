@@ -13,6 +13,12 @@ test "emoji that are joined into one letter don't overflow a line" {
   expect Style.name.wrap("👩\u{200d}".repeat(80), 100).width <= 100
 }
 
+// Chromium draws each of these 18.7 pixels wide in Noto Color Emoji.
+test "an emoji has its full width, however it's made up" {
+  emoji = each("😀", "❤\u{fe0f}", "☀\u{fe0f}", "1\u{fe0f}\u{20e3}", "👍🏽", "🇺🇦")
+  expect Style.name.width_of(emoji) >= 18.7
+}
+
 table Fragment | text: Str {
   space        | " "
   hyphen       | "-"

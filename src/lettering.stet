@@ -33,6 +33,9 @@ const bold_widths: List<Int> = [
   278, 889, 611, 611, 611, 611, 389, 556, 333, 611, 556, 778, 556, 556, 500, 389, 280, 389, 584,
 ]
 
+// An ideograph or an emoji.
+const wide_letter = 1250
+
 // Other scripts are drawn in whatever font the viewer has, so their widths are generous guesses.
 fn Style.char_width(self, c: Char) -> Int {
   if c is ' '..='~' {
@@ -42,7 +45,7 @@ fn Style.char_width(self, c: Char) -> Int {
   match unicode.char_width(c) {
     0 => 0
     1 => 800
-    else => 1250
+    else => wide_letter
   }
 }
 
@@ -51,7 +54,10 @@ const widest_letter = 2000
 
 // Accents are split off first, so that "é" is as wide as "e".
 fn Style.letter_width(self, letter: Str) -> Int {
-  min(unicode.nfd(letter).char_list().sum(c => @char_width(c)), widest_letter)
+  width = unicode.nfd(letter).char_list().sum(c => @char_width(c))
+
+  // Narrow characters can make a wide emoji, as a heart and U+FE0F do.
+  width.clamp(if unicode.display_width(letter) > 1 { wide_letter } else { 0 }, widest_letter)
 }
 
 // In pixels.

@@ -11,6 +11,13 @@ The spec leaves these open. Each says what the program does today.
   overlap, or one that they already work.
 - **May a shift that's already below its minimum trade?** Yes, one for one, since that leaves no
   place empty. It may also gain people, but it never ends with fewer than it had.
+- **Should a skill that no shift needs be refused?** It's accepted, since people may list more than
+  is needed. So `driver’s licence` with a curly apostrophe, or `driving # since May`, is silently
+  another skill, and its owner is told that they lack the real one.
+- **Should indentation matter?** It doesn't. So if `volunteer: Ben` alone is deleted or made a
+  comment, his offers and skills silently go to the volunteer above.
+- **Should an empty file be refused?** It gives a notice that nobody has offered a shift, which
+  replaces whatever `-o` names.
 
 ## Rules that must always hold
 1. If I give up a shift, it's one that I offered, and I get exactly one in return, which I accepted
@@ -43,7 +50,9 @@ The spec leaves these open. Each says what the program does today.
   has the shift's name in it.
 - Lines end with LF or CR LF. Any other line break within a line, even a comment, is a mistake.
 - Characters that don't show, such as a zero-width space, are ignored when the file is read and
-  names or skills are compared. A name keeps them when it's drawn.
+  names or skills are compared. A name keeps them when it's drawn. Outside a comment, a mark that
+  changes the direction of text is refused as a control character.
+- Case follows Unicode's default rules, so the Turkish `İlk` and `ilk` are different words.
 - A file that isn't UTF-8 is refused as a whole, before any line is read.
 - `-o` never replaces the input, whether that's named or given by `<`. The program can't tell where
   a pipe's text came from, so `cat week.txt | tmp/main -o week.txt` does replace it.

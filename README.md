@@ -84,9 +84,10 @@ don't say that a run finishes.
   answers, including vacant places, spare people, skills and second offers.
 - The choice among equally good plans (NOTES.md). It's compared with trying every plan, on 3,000
   small rosters and on months that are made of 40 small teams. Taking the shortest rings first is
-  compared with a plain search.
+  compared with a plain search, also for people who trade several shifts.
 - Reading the file. Rosters that are written out read back the same, and for each pair of 19 faulty
-  passages, the earlier mistake is the one that's reported.
+  passages, the earlier mistake is the one that's reported. A zero-width character anywhere in a
+  file changes nothing, and no kind of line break hides a line.
 - The notice. Tests read the finished SVG as a volunteer would, going by where things are on the
   page. They follow each arrow from box to box through its name, read every line of the panel, and
   look for anything that's covered, cut off or too faint. They take the widths of letters from the

@@ -86,6 +86,73 @@ test "a mistake is reported by its line, and nothing is saved" with scenarios {
   })
 }
 
+const three_shifts = """
+  shift: Wed desk
+    places: 2
+    minimum: 1
+
+  shift: Tue van
+    places: 2
+    vacant: 1
+    needs: driving
+
+  shift: Mon sorting
+    places: 2
+
+  volunteer: Ann
+    offers: Wed desk
+
+  """
+
+fn refusal(message: Str) -> CommandResult {
+  CommandResult { exit_code: 1, stderr: "swap-rings: {message}\n" }
+}
+
+test "when Ben's name is taken out, his skills don't put Ann on the van" with scenarios {
+  gap = each("# volunteer: Ben", "  ")
+  input = three_shifts
+    + "  accepts: Tue van\n{gap}\n  skills: driving\n  offers: Mon sorting\n  accepts: Tue van\n"
+  with_tool(() => {
+    expect run_command("--text", input: input) == refusal(
+      `line 17: "skills" belongs under a volunteer, but line 16 ended the section above, as a `
+        + "blank line or a commented-out name does. Put this line directly under its volunteer, "
+        + "or comment it out"
+    )
+  })
+}
+
+test "other comments end nothing, and a whole section may be commented out" with scenarios {
+  input = three_shifts + """
+      # She is a new volunteer: ring first
+      # accepts: Mon sorting
+      accepts: Tue van
+    ## Volunteer: Ben
+    #  skills: driving
+    #  offers: Mon sorting
+    #  accepts: Tue van
+    volunteer: Cy
+      skills: driving, juggling
+      offers: Wed desk
+      accepts: Tue van
+    """
+  stdout = """
+    Shift swaps
+    1 of 2 volunteers can move, in 1 chain.
+
+    Chain 1
+      Cy gives up Wed desk and takes a vacant place on Tue van.
+      A place on Wed desk is left empty.
+
+    Unmet requests
+      Ann keeps Wed desk.
+        Tue van needs driving.
+
+    """
+  with_tool(() => {
+    expect run_command("--text", input: input) == CommandResult { stdout }
+  })
+}
+
 test "a file that can't be used has its own exit code" with scenarios {
   with_tool(() => {
     expect run_command("x")

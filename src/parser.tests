@@ -282,3 +282,16 @@ test "however a shift's first line is wrong, it's reported, and not the lines th
     }
   }
 }
+
+test "a shift isn't blamed for lacking what was cut off, but it is for anything else" {
+  expect refused_line("shift: Mon sorting\n\n  places: 2\n") == 3
+  expect refused_line("shift: A\n# shift: B\nvacant: 1\nplaces: 2") == 3
+  expect refused_line("shift: A\n\nvacant: 1") == 1
+  expect refused_line("shift: A\n\nshift: B\n\nplaces: 2") == 1
+  expect refused_line("shift: A\nvacant: q\n\nplaces: 2") == 2
+
+  // Nor is it blamed for a vacancy or an offer that was cut off.
+  offer = "volunteer: Ann\noffers: A\n"
+  expect refused_line("shift: A\nplaces: 1\n\nvacant: 1\n" + offer) == 4
+  expect refused_line("shift: A\nplaces: 0\nvolunteer: Ann\n\noffers: A") == 5
+}

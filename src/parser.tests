@@ -295,3 +295,86 @@ test "a shift isn't blamed for lacking what was cut off, but it is for anything 
   expect refused_line("shift: A\nplaces: 1\n\nvacant: 1\n" + offer) == 4
   expect refused_line("shift: A\nplaces: 0\nvolunteer: Ann\n\noffers: A") == 5
 }
+
+test "with blank lines between sections, taking out any one name never gives its lines away" {
+  seed = each(0..30)
+  roster = random_roster(seed, most_shifts: 5, most_volunteers: 8)
+  lines = written_out(roster, seed)
+    .replace("\nshift:", "\n\nshift:")
+    .replace("\nvolunteer:", "\n\nvolunteer:")
+    .lines()
+    .map(line => "{line}\n")
+  expect parse(lines.join("")) == roster
+
+  // Every section here has lines, so any roster that's read has lost them or given them away.
+  for at, line in lines {
+    if not line.starts_with("shift:") and not line.starts_with("volunteer:") { continue }
+    for left in ["", "\n", "#{line}", "  ## {line}"] {
+      file = lines[..at].join("") + left + lines[at + 1..].join("")
+      expect (file, refused_line(file) is not none) == (file, true)
+    }
+  }
+}
+
+const section_ends: List<Text> = [
+  "",
+  " \t",
+  "\r",
+  "\u{a0}\u{200b}",
+  "#shift:Mon",
+  "# shift: Van #2, 9:30",
+  "  ## Volunteer : Ben",
+  "# # VOLUNTEER: Ben",
+  "\u{200b}#\u{a0}volun\u{ad}teer: Ben\u{200e}",
+  "# volunteer:",
+]
+
+const other_comments: List<Text> = [
+  "#",
+  "###",
+  "# volunteer",
+  "# shifts: early ones first",
+  "# new volunteer: ring first",
+  "# - shift: Mon",
+  "# note: shift: Mon",
+  "# title: April",
+  "# places: 3",
+  "# skills: driving",
+]
+
+test "a blank line or a commented-out name ends a section anywhere, and no other comment does" {
+  lines = small_file.lines().map(line => "{line}\n")
+
+  // Each pair is how many lines go above the new one, and the line that an end there cuts off.
+  choices: [(Int, Int?)] = [
+    (0, none),
+    (1, none),
+    (2, none),
+    (3, 5),
+    (4, 7),
+    (5, 7),
+    (6, none),
+    (7, 9),
+    (8, 10),
+    (9, none),
+  ]
+  for (at, cut_off) in choices {
+    for added in section_ends + other_comments {
+      file = lines[..at].join("") + "{added}\n" + lines[at..].join("")
+      if section_ends.has(added) and cut_off is not none {
+        expect (file, refused_line(file)) == (file, cut_off)
+        expect complaint(file).contains("line {at + 1} ended the section")
+      } else {
+        expect (file, parse(file)) == (file, parse(small_file))
+      }
+    }
+  }
+}
+
+test "a line of either kind is told which line first ended the section above" {
+  above = each("shift: A\nplaces: 1", "volunteer: Ann\nskills: driving")
+  key = each(Key.all.filter(known => known.parent is not none))
+  message = complaint("{above}\n\n# volunteer: Ben\n\n{key.name}: 1")
+  expect message.starts_with("6: \"{key.name}\" belongs under a ")
+  expect message.contains("line 3 ended the section")
+}

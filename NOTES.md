@@ -14,8 +14,6 @@ The spec leaves these open. Each says what the program does today.
 - **Should a skill that no shift needs be refused?** It's accepted, since people may list more than
   is needed. So `driver’s licence` with a curly apostrophe, or `driving # since May`, is silently
   another skill, and its owner is told that they lack the real one.
-- **Should indentation matter?** It doesn't. So if `volunteer: Ben` alone is deleted or made a
-  comment, his offers and skills silently go to the volunteer above.
 - **Should an empty file be refused?** It gives a notice that nobody has offered a shift, which
   replaces whatever `-o` names.
 
@@ -27,6 +25,8 @@ The spec leaves these open. Each says what the program does today.
 4. If somebody else's ring or chain falls through, mine still keeps those rules.
 5. No other plan within the rules moves more people.
 6. The notice shows me whose place I take, or else why my request is unmet, and nothing covers it.
+7. In a file with a blank line between sections, commenting out or deleting any one `volunteer` or
+   `shift` line never gives its lines to another.
 
 ## Other rules
 - Among plans that move equally many people, it trades the most shifts, then fills the most places
@@ -48,6 +48,11 @@ The spec leaves these open. Each says what the program does today.
 - A line isn't blamed for what a later mistake may explain. If `shfit: Mon` is misspelled, that's
   what is reported, and not an earlier `offers: Mon`. That goes for any line that can't be read and
   has the shift's name in it.
+- A comment ends a section if it has `shift:` or `volunteer:` straight after its leading `#` marks
+  and spaces, whatever follows. A line with nothing visible is blank. A line that's cut off is told
+  the first line that ended the section. Under a title, it's only told where it belongs.
+- A shift isn't blamed for lacking a `places` line that was cut off. An offer of a shift whose name
+  is commented out is still an unknown shift.
 - Lines end with LF or CR LF. Any other line break within a line, even a comment, is a mistake.
 - Characters that don't show, such as a zero-width space, are ignored when the file is read and
   names or skills are compared. A name keeps them when it's drawn. Outside a comment, a mark that

@@ -49,6 +49,12 @@ the file, 2 for a wrong option or a file that can't be read, and 3 if it can't w
 Lists have commas between their items. Case and indentation don't matter. People who aren't trading
 needn't be listed.
 
+A shift's or a volunteer's lines end at a blank line, and at a commented-out name such as
+`# volunteer: Ben`. Other comments end nothing. A line that's left between such an end and the next
+name is refused, so to withdraw someone, delete or comment out all of their lines. **Keep a blank
+line above each name.** If a name is deleted with no blank line above it, the program can't tell,
+and its lines go to the shift or volunteer above.
+
 ## How sure it is
 
 **Checked on every run,** before anything is written. The checks are proved to hold the plan to
@@ -85,9 +91,10 @@ don't say that a run finishes.
 - The choice among equally good plans (NOTES.md). It's compared with trying every plan, on 3,000
   small rosters and on months that are made of 40 small teams. Taking the shortest rings first is
   compared with a plain search, also for people who trade several shifts.
-- Reading the file. Rosters that are written out read back the same, and for each pair of 19 faulty
+- Reading the file. Rosters that are written out read back the same, and for each pair of 21 faulty
   passages, the earlier mistake is the one that's reported. A zero-width character anywhere in a
-  file changes nothing, and no kind of line break hides a line.
+  file changes nothing, and no kind of line break hides a line. With blank lines between sections,
+  taking out any one name gets the file refused if that leaves lines behind.
 - The notice. Tests read the finished SVG as a volunteer would, going by where things are on the
   page. They follow each arrow from box to box through its name, read every line of the panel, and
   look for anything that's covered, cut off or too faint. They take the widths of letters from the

@@ -60,9 +60,7 @@ fn Reader.read_count(edit self, section: Section, key: Key, most: Size) -> Size?
 fn Reader.read_shift(edit self, section: Section) -> Shift {
   heading = section.heading
   if heading.value.contains(",") { @refuse(heading, "a shift's name can't have a comma") }
-  if section.entries_for(:places).is_empty() and not section.is_cut_short {
-    @refuse(heading, "{heading.value} needs a \"places\" line")
-  }
+  if section.lacks(:places) { @refuse(heading, "{heading.value} needs a \"places\" line") }
 
   places = @read_count(section, :places, Size.largest()) else Size.largest()
   vacant = @read_count(section, :vacant, places) else 0

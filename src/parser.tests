@@ -92,6 +92,7 @@ const faulty_passages: List<Text> = [
   "volunteer: ?\nwants: more",
   "volunteer: ?\nskills: a\u{1b}b",
   "volunteer: ?\nplaces: 1",
+  "volunteer: ?\n\nskills: a",
   "volunteer:",
   "volunteer: ?\nvolunteer: ?",
   "volunteer: ?\noffers: ?",
@@ -102,6 +103,7 @@ const faulty_passages: List<Text> = [
   "shift:\nplaces: 1",
   "shift: ?, ?\nplaces: 1",
   "shift: ?\nplaces: 1\nshift: ?\nplaces: 1",
+  "shift: ?\n# shift: ?\nplaces: 1",
   "shift: ?\nplaces: q",
   "shift: ?\nplaces: 1\nplaces: 1",
   "shift: ?\nplaces: 1\nvacant: 2",
@@ -211,8 +213,8 @@ test "however a line is ended, the file reads the same or is refused at that lin
     file = "{before}{c}{after}"
     expect refused_line(file) == at or parse(file) == parse(small_file)
 
-    // Beside an ordinary line ending, it hides nothing.
-    expect parse("{before}{c}\n{c}{after}") == parse(small_file)
+    // Beside an ordinary line ending, it hides nothing. Another LF would make a blank line.
+    if c != '\n' { expect parse("{before}{c}\n{c}{after}") == parse(small_file) }
   }
 }
 

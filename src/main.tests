@@ -153,6 +153,15 @@ test "other comments end nothing, and a whole section may be commented out" with
   })
 }
 
+test "a note after a skill neither makes Ann a driver nor stops her being one" with scenarios {
+  skills = each("lifting # lapsed: first aid, driving", "driving # since May")
+  input = three_shifts + "  accepts: Tue van\n  skills: {skills}\n"
+  with_tool(() => {
+    expect run_command("--text", input: input)
+      == refusal(`line 16: "skills" can't have a #, and a comment needs a line of its own`)
+  })
+}
+
 test "a file that can't be used has its own exit code" with scenarios {
   with_tool(() => {
     expect run_command("x")

@@ -380,3 +380,31 @@ test "a line of either kind is told which line first ended the section above" {
   expect message.starts_with("6: \"{key.name}\" belongs under a ")
   expect message.contains("line 3 ended the section")
 }
+
+test "wherever a # is typed, nothing after it counts as a skill" {
+  file = small_file + "\nskills: cooking\nskills:"
+  note = each("#", " # ", "#, juggling", " # was: x, juggling, ", "\u{200b}#\u{fe0f} juggling")
+  for at in 0..=file.size {
+    noted = "{file[..at]}{note}{file[at..]}"
+    roster = parse(noted) catch _ { continue }
+    unnoted_lines = noted.lines().map(line => line.cut('#').0.lower_ascii())
+    skills = roster.shifts.flat_map(shift => shift.needs)
+      + roster.volunteers.flat_map(volunteer => volunteer.skills)
+    for skill in skills {
+      expect (noted, unnoted_lines.any(line => line.contains(skill.lower_ascii()))) == (noted, true)
+    }
+  }
+}
+
+test "a # is refused anywhere in a list of skills, but titles and names may have one" {
+  (above, key) = each(("shift: A\nplaces: 1", "needs"), ("title: A\nvolunteer: Ann", "skills"))
+  list = " driving, first aid, "
+  for at in 0..=list.size {
+    expect complaint("{above}\n{key}:{list[..at]}#{list[at..]}")
+      == "3: \"{key}\" can't have a #, and a comment needs a line of its own"
+  }
+
+  roster = parse("title: Week #2\nshift: Van #2\nplaces: 1\nvolunteer: Ann #2\noffers: van #2")
+  expect (roster.title, roster.shifts[0].name) == ("Week #2", "Van #2")
+  expect roster.volunteers == [Volunteer { name: "Ann #2", offers: [0] }]
+}

@@ -12,7 +12,7 @@ The spec leaves these open. Each says what the program does today.
 - **May a shift that's already below its minimum trade?** Yes, one for one, since that leaves no
   place empty. It may also gain people, but it never ends with fewer than it had.
 - **Should a skill that no shift needs be refused?** It's accepted, since people may list more than
-  is needed. So `driver’s licence` with a curly apostrophe, or `driving # since May`, is silently
+  is needed. So `driver’s licence` with a curly apostrophe is silently
   another skill, and its owner is told that they lack the real one.
 - **Should an empty file be refused?** It gives a notice that nobody has offered a shift, which
   replaces whatever `-o` names.
@@ -27,6 +27,7 @@ The spec leaves these open. Each says what the program does today.
 6. The notice shows me whose place I take, or else why my request is unmet, and nothing covers it.
 7. In a file with a blank line between sections, commenting out or deleting any one `volunteer` or
    `shift` line never gives its lines to another.
+8. Nothing that the coordinator writes after a `#` ever counts as someone's skill.
 
 ## Other rules
 - Among plans that move equally many people, it trades the most shifts, then fills the most places

@@ -47,7 +47,8 @@ the file, 2 for a wrong option or a file that can't be read, and 3 if it can't w
 | `accepts` | the shifts that they'd take, each in place of any one offer | none |
 
 Lists have commas between their items. Case and indentation don't matter. People who aren't trading
-needn't be listed.
+needn't be listed. A comment needs a line of its own, so a `#` in `skills` or `needs` is refused. A
+title or a name may have one, as in `Van #2`.
 
 A shift's or a volunteer's lines end at a blank line, and at a commented-out name such as
 `# volunteer: Ben`. Other comments end nothing. A line that's left between such an end and the next
@@ -91,10 +92,11 @@ don't say that a run finishes.
 - The choice among equally good plans (NOTES.md). It's compared with trying every plan, on 3,000
   small rosters and on months that are made of 40 small teams. Taking the shortest rings first is
   compared with a plain search, also for people who trade several shifts.
-- Reading the file. Rosters that are written out read back the same, and for each pair of 21 faulty
+- Reading the file. Rosters that are written out read back the same, and for each pair of 22 faulty
   passages, the earlier mistake is the one that's reported. A zero-width character anywhere in a
   file changes nothing, and no kind of line break hides a line. With blank lines between sections,
-  taking out any one name gets the file refused if that leaves lines behind.
+  taking out any one name gets the file refused if that leaves lines behind. Wherever a `#` is
+  typed, nothing after it is read as a skill.
 - The notice. Tests read the finished SVG as a volunteer would, going by where things are on the
   page. They follow each arrow from box to box through its name, read every line of the panel, and
   look for anything that's covered, cut off or too faint. They take the widths of letters from the

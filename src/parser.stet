@@ -20,6 +20,11 @@ fn Reader.refuse(edit self, entry: Entry, message: Str) { @mistakes.push(entry.m
 fn Reader.read_skills(edit self, entries: [Entry]) -> List<Text> {
   var skills = List<Text>()
   for entry in entries {
+    if entry.value.has('#') {
+      @refuse(entry, "\"{entry.key.name}\" can't have a #, and a comment needs a line of its own")
+      continue
+    }
+
     for item in entry.items() {
       skills.push_unique(@skills.get_or_insert(spelling.key(item), item))
     }

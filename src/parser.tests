@@ -93,6 +93,7 @@ const faulty_passages: List<Text> = [
   "volunteer: ?\nskills: a\u{1b}b",
   "volunteer: ?\nplaces: 1",
   "volunteer: ?\n\nskills: a",
+  "volunteer: ?\nskills: a # b",
   "volunteer:",
   "volunteer: ?\nvolunteer: ?",
   "volunteer: ?\noffers: ?",

@@ -162,6 +162,38 @@ test "a note after a skill neither makes Ann a driver nor stops her being one" w
   })
 }
 
+test "a curly apostrophe doesn't lose a trade, and names are shown as typed" with scenarios {
+  input = """
+    shift: St Mary’s pantry
+      places: 2
+
+    shift: Tue van
+      places: 2
+      needs: driver's licence
+
+    volunteer: Ann O’Brien
+      skills: driver’s licence
+      offers: St Mary's pantry
+      accepts: Tue van
+
+    volunteer: Ben
+      offers: Tue van
+      accepts: st mary‘s pantry
+    """
+  stdout = """
+    Shift swaps
+    2 of 2 volunteers can move, in 1 ring.
+
+    Ring 1
+      Ann O’Brien gives up St Mary’s pantry and takes Ben's place on Tue van.
+      Ben gives up Tue van and takes Ann O’Brien's place on St Mary’s pantry.
+
+    """
+  with_tool(() => {
+    expect run_command("--text", input: input) == CommandResult { stdout }
+  })
+}
+
 test "a file that can't be used has its own exit code" with scenarios {
   with_tool(() => {
     expect run_command("x")

@@ -409,3 +409,29 @@ test "a # is refused anywhere in a list of skills, but titles and names may have
   expect (roster.title, roster.shifts[0].name) == ("Week #2", "Van #2")
   expect roster.volunteers == [Volunteer { name: "Ann #2", offers: [0] }]
 }
+
+test "any apostrophe matches any other, wherever names or skills are compared" {
+  (a, b) = (each("'", "‘", "’"), each("'", "‘", "’"))
+  shift = "shift: Jo{a}s {a}van{b}\nplaces: 1\nneeds: driver{a}s licence\n"
+  van = "jo{b}s {b}van{a}"
+  roster = parse(
+    shift
+      + "volunteer: O{a}Brien\nskills: Driver{b}s licence, driver{a}s licence\naccepts: {van}\n"
+      + "volunteer: O{b}Neil\noffers: {van}"
+  )
+  expect roster.shifts.map(named => named.name) == ["Jo{a}s {a}van{b}"]
+  expect roster.volunteers == [
+    Volunteer { name: "O{a}Brien", skills: roster.shifts[0].needs, accepts: [0] },
+    Volunteer { name: "O{b}Neil", offers: [0] },
+  ]
+
+  expect complaint(shift + "shift: {van}\nplaces: 1") == "4: there's already a shift called {van}"
+  expect complaint(shift + "volunteer: O{a}Brien\nvolunteer: O{b}Brien")
+    == "5: there's already a volunteer called O{b}Brien"
+  expect refused_line("volunteer: Ann\noffers: {van}\n" + shift.replace("shift:", "shfit:")) == 3
+
+  // Leaving one out, or typing some other mark, still makes another name.
+  for other in ["", "`", "\"", "”"] {
+    expect complaint(shift + "volunteer: O{a}Brien\nvolunteer: O{other}Brien") == "accepted"
+  }
+}

@@ -12,8 +12,8 @@ The spec leaves these open. Each says what the program does today.
 - **May a shift that's already below its minimum trade?** Yes, one for one, since that leaves no
   place empty. It may also gain people, but it never ends with fewer than it had.
 - **Should a skill that no shift needs be refused?** It's accepted, since people may list more than
-  is needed. So `driver’s licence` with a curly apostrophe is silently
-  another skill, and its owner is told that they lack the real one.
+  is needed. So a misspelled skill is silently another skill, and its
+  owner is told that they lack the real one.
 - **Should an empty file be refused?** It gives a notice that nobody has offered a shift, which
   replaces whatever `-o` names.
 
@@ -58,6 +58,7 @@ The spec leaves these open. Each says what the program does today.
 - Characters that don't show, such as a zero-width space, are ignored when the file is read and
   names or skills are compared. A name keeps them when it's drawn. Outside a comment, a mark that
   changes the direction of text is refused as a control character.
+- A skill is shown as it's first typed in a `needs` line, whatever its case or apostrophes elsewhere.
 - Case follows Unicode's default rules, so the Turkish `İlk` and `ilk` are different words.
 - A file that isn't UTF-8 is refused as a whole, before any line is read.
 - `-o` never replaces the input, whether that's named or given by `<`. The program can't tell where

@@ -46,9 +46,12 @@ the file, 2 for a wrong option or a file that can't be read, and 3 if it can't w
 | `offers` | the shifts that they'd give up | none |
 | `accepts` | the shifts that they'd take, each in place of any one offer | none |
 
-Lists have commas between their items. Case and indentation don't matter. People who aren't trading
-needn't be listed. A comment needs a line of its own, so a `#` in `skills` or `needs` is refused. A
-title or a name may have one, as in `Van #2`.
+Lists have commas between their items. Case and indentation don't matter, and `'`, `‘` and `’` count
+as the same, so `O'Brien` and `O’Brien` are one name. Each name is shown as it's typed on its own
+`shift` or `volunteer` line. People who aren't trading needn't be listed.
+
+A comment needs a line of its own, so a `#` in `skills` or `needs` is refused. A title or a name may
+have one, as in `Van #2`.
 
 A shift's or a volunteer's lines end at a blank line, and at a commented-out name such as
 `# volunteer: Ben`. Other comments end nothing. A line that's left between such an end and the next
@@ -96,7 +99,7 @@ don't say that a run finishes.
   passages, the earlier mistake is the one that's reported. A zero-width character anywhere in a
   file changes nothing, and no kind of line break hides a line. With blank lines between sections,
   taking out any one name gets the file refused if that leaves lines behind. Wherever a `#` is
-  typed, nothing after it is read as a skill.
+  typed, nothing after it is read as a skill. Each kind of apostrophe matches the others.
 - The notice. Tests read the finished SVG as a volunteer would, going by where things are on the
   page. They follow each arrow from box to box through its name, read every line of the panel, and
   look for anything that's covered, cut off or too faint. They take the widths of letters from the

@@ -17,8 +17,10 @@ pub fn visible(text: Str) -> Text {
   unicode.words(shown).join(" ")
 }
 
-// Two names or skills are the same if their keys are, whatever their case.
-pub fn key(name: Str) -> Text { unicode.name_key(visible(name)) }
+// Two names or skills are the same if their keys are, whatever their case or style of apostrophe.
+pub fn key(name: Str) -> Text {
+  unicode.name_key(visible(name)).replace("‘", "'").replace("’", "'")
+}
 
 // The key, with a space on each side of every word and of every other mark.
 fn spaced_out(text: Str) -> Text {

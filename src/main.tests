@@ -194,6 +194,30 @@ test "a curly apostrophe doesn't lose a trade, and names are shown as typed" wit
   })
 }
 
+test "a file with no shifts is refused, and leaves the saved file alone" with scenarios {
+  empty = each("", "\u{feff}\r\n", "# shift: Mon\n# places: 1", "title: March", "volunteer: Ann")
+  kept = "title: Week #2\n\nshift: Van #2\n  places: 2\n"
+  scenarios.run(main, autostart: false, files: [("empty.txt", empty), ("kept.txt", kept)], () => {
+    for output in ["-o kept.txt", "-o new.txt", "--text"] {
+      expect run_command("empty.txt {output}") == refusal("the file lists no shifts")
+    }
+
+    expect read_file("kept.txt") == kept
+    expect read_file("new.txt") is none
+
+    // Shifts with no offers still give a notice.
+    expect run_command("kept.txt --text")
+      == CommandResult { stdout: "Week #2\nNobody has offered a shift.\n" }
+  })
+}
+
+test "in a file with no shifts, a mistake on a line is reported instead" with scenarios {
+  with_tool(() => {
+    expect run_command("-o old", input: "volunteer: Ann\noffers: Mon")
+      == refusal(`line 2: there's no shift called "Mon"`)
+  })
+}
+
 test "a file that can't be used has its own exit code" with scenarios {
   with_tool(() => {
     expect run_command("x")

@@ -114,6 +114,8 @@ fn Reader.name_shifts(edit self, sections: [Section]) {
 }
 
 pub fn parse(source: Str) -> Roster {
+  claim if succeeds { not result.shifts.is_empty() }
+
   Outline { sections, mistakes, unread_lines } = Outline(source)
   var roster = Roster { shifts: [], volunteers: [] }
   var reader = Reader { mistakes, unread: spelling.Passage(unread_lines) }

@@ -14,8 +14,6 @@ The spec leaves these open. Each says what the program does today.
 - **Should a skill that no shift needs be refused?** It's accepted, since people may list more than
   is needed. So a misspelled skill is silently another skill, and its
   owner is told that they lack the real one.
-- **Should an empty file be refused?** It gives a notice that nobody has offered a shift, which
-  replaces whatever `-o` names.
 
 ## Rules that must always hold
 1. If I give up a shift, it's one that I offered, and I get exactly one in return, which I accepted
@@ -28,6 +26,7 @@ The spec leaves these open. Each says what the program does today.
 7. In a file with a blank line between sections, commenting out or deleting any one `volunteer` or
    `shift` line never gives its lines to another.
 8. Nothing that the coordinator writes after a `#` ever counts as someone's skill.
+9. A refused file never changes the saved notice.
 
 ## Other rules
 - Among plans that move equally many people, it trades the most shifts, then fills the most places
@@ -60,6 +59,8 @@ The spec leaves these open. Each says what the program does today.
   changes the direction of text is refused as a control character.
 - A skill is shown as it's first typed in a `needs` line, whatever its case or apostrophes elsewhere.
 - Case follows Unicode's default rules, so the Turkish `İlk` and `ilk` are different words.
+- A file that lists no shift is refused with no line number, unless one of its lines has a mistake.
+  A file with shifts and no offers gives a notice.
 - A file that isn't UTF-8 is refused as a whole, before any line is read.
 - `-o` never replaces the input, whether that's named or given by `<`. The program can't tell where
   a pipe's text came from, so `cat week.txt | tmp/main -o week.txt` does replace it.

@@ -16,6 +16,7 @@ leaves one empty on a shift that can spare someone.
 
 With no file it reads standard input, and with no `-o` it prints. It exits with 1 for a mistake in
 the file, 2 for a wrong option or a file that can't be read, and 3 if it can't write the output.
+A file that lists no shifts is a mistake. After a mistake, the file that `-o` names is as it was.
 
 ## The coordinator's file
 
@@ -82,7 +83,8 @@ these rules, and no plan can skip them. If the solver broke one, the program wou
 - Each reason is true once all the swaps are made: they lack just the skills that are named, or the
   shift is full, or it has room but none of the shifts that they keep can spare anyone.
 
-It's also proved that nothing is saved until the parser has accepted the file.
+It's also proved that nothing is saved until the parser has accepted the file, and that it accepts
+none in which it found no shift.
 
 The proofs about the plan begin with the roster as it was read, and end with the plan and the unmet
 list as data. They don't cover reading the file, or putting those into words and pictures, and they

@@ -6,6 +6,13 @@ import ./outline { Entry, Key, Mistake, Outline, Section }
 import ./roster { Roster, Shift, ShiftId, Volunteer }
 import ./spelling
 
+// The one mistake that isn't on any line.
+pub data NoShifts {}
+
+NoShifts is Shown {
+  fn text(self) -> LogLine { "the file lists no shifts" }
+}
+
 // Names and skills match whatever their case, so both maps are keyed by `spelling.key`.
 type Reader {
   mistakes: List<Mistake>,
@@ -143,5 +150,6 @@ pub fn parse(source: Str) -> Roster {
   }
 
   if reader.mistakes.min_by(mistake => mistake.line) is some(first) { fail first }
+  if roster.shifts.is_empty() { fail NoShifts {} }
   roster
 }

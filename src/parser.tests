@@ -48,7 +48,7 @@ test "case, spacing, line endings and a byte-order mark don't matter" {
   expect roster.volunteers == [Volunteer { name: "Zoë", skills: ["First Aid"], offers: [0] }]
 }
 
-expect parse("") == Roster { shifts: [], volunteers: [] }
+expect parse("") fails NoShifts {}
 
 test "a line that can't be read is refused" {
   expect complaint("\nAnn") == `2: expected a key and a colon, as in "shift: Mon sorting"`

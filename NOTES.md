@@ -1,19 +1,7 @@
 # Notes
 
 ## Open questions
-The spec leaves these open. Each says what the program does today.
-
-- **Can a volunteer want different replacements for different shifts?** No. A volunteer may offer
-  several shifts, but has one list of replacements, and any of those may replace any offer. That
-  keeps "as many people as possible" exact and quick to solve.
-- **Can two shifts clash in time?** A shift is only a name, so the program can't tell. A volunteer
-  who offers two shifts may receive any two that they accept, and so shouldn't accept two that
-  overlap, or one that they already work.
-- **May a shift that's already below its minimum trade?** Yes, one for one, since that leaves no
-  place empty. It may also gain people, but it never ends with fewer than it had.
-- **Should a skill that no shift needs be refused?** It's accepted, since people may list more than
-  is needed. So a misspelled skill is silently another skill, and its
-  owner is told that they lack the real one.
+None.
 
 ## Rules that must always hold
 1. If I give up a shift, it's one that I offered, and I get exactly one in return, which I accepted
@@ -29,6 +17,13 @@ The spec leaves these open. Each says what the program does today.
 9. A refused file never changes the saved notice.
 
 ## Other rules
+- A volunteer may offer several shifts, but has one list of replacements, and any of those may
+  replace any offer.
+- A shift that's already below its minimum may trade one for one, since that leaves no place empty.
+  It may also gain people, but it never ends with fewer than it had.
+- Shifts have no times for now, so the program can't tell whether two clash.
+- A skill that no shift needs is accepted, since people may list more than is needed. So a
+  misspelled skill is another skill, and its owner is told that they lack the real one.
 - Among plans that move equally many people, it trades the most shifts, then fills the most places
   on shifts that are below their minimum, and then leaves the fewest places empty.
 - The order of `accepts` isn't a preference, and any remaining tie is settled arbitrarily. The same
@@ -57,7 +52,8 @@ The spec leaves these open. Each says what the program does today.
 - Characters that don't show, such as a zero-width space, are ignored when the file is read and
   names or skills are compared. A name keeps them when it's drawn. Outside a comment, a mark that
   changes the direction of text is refused as a control character.
-- A skill is shown as it's first typed in a `needs` line, whatever its case or apostrophes elsewhere.
+- A skill is shown as it's first typed in a `needs` line, whatever its case or apostrophes in later
+  ones.
 - Case follows Unicode's default rules, so the Turkish `İlk` and `ilk` are different words.
 - A file that lists no shift is refused with no line number, unless one of its lines has a mistake.
   A file with shifts and no offers gives a notice.

@@ -60,6 +60,9 @@ name is refused, so to withdraw someone, delete or comment out all of their line
 line above each name.** If a name is deleted with no blank line above it, the program can't tell,
 and its lines go to the shift or volunteer above.
 
+Shifts have no times, so someone who offers two shifts may be given two that overlap. Nobody should
+accept two that overlap, or one that clashes with a shift that they keep.
+
 ## How sure it is
 
 **Checked on every run,** before anything is written. The checks are proved to hold the plan to

@@ -54,6 +54,7 @@ test "a line that can't be read is refused" {
   expect complaint("\nAnn") == `2: expected a key and a colon, as in "shift: Mon sorting"`
   expect complaint("wants: x").starts_with(`1: "wants" isn't one of the keys: title, shift, `)
   expect complaint("places: 1") == `1: "places" belongs under a shift`
+  expect complaint("title: a\n\nplaces: 1") == `3: "places" belongs under a shift`
   expect complaint("shift: A\nskills: x") == `2: "skills" belongs under a volunteer`
   expect complaint("volunteer:") == "1: the volunteer is blank"
   expect complaint("title: a\u{1b}b") == "1: there's an invisible control character"
@@ -233,6 +234,7 @@ const invisible_chars = "\u{ad}\u{200b}\u{200d}\u{2060}\u{200c}\u{fe0f}\u{feff}"
 test "a character that can't be seen changes nothing, wherever it is" {
   file = each(
     small_file,
+    small_file + "\naccepts: , \n\n",
     small_file + "\n\naccepts: , ",
     small_file + "\nvolunteer: ann",
     small_file + "\nshift: BIG  VAN\nplaces: 1",

@@ -15,13 +15,24 @@ None.
    `shift` line never gives its lines to another.
 8. Nothing that the coordinator writes after a `#` ever counts as someone's skill.
 9. A refused file never changes the saved notice.
+10. No shift that I'm given overlaps another that I have, whichever rings and chains go ahead.
+11. Every reason that I'm given is true, and every time on the notice is its own shift's, with
+    nothing covering it.
 
 ## Other rules
 - A volunteer may offer several shifts, but has one list of replacements, and any of those may
   replace any offer.
 - A shift that's already below its minimum may trade one for one, since that leaves no place empty.
   It may also gain people, but it never ends with fewer than it had.
-- Shifts have no times for now, so the program can't tell whether two clash.
+- Someone's present shifts may overlap each other, since that's a reason to swap.
+- A replacement that wasn't received gets the first reason that applies: missing skills, a present
+  shift that rules it out, an alternative that was received, and then that it's full or that nobody
+  can be spared. A present shift is named even if it was traded away, and if several rule it out,
+  the one that's named is the first among the file's shifts.
+- An alternative is said to overlap the one that was received if it does, and is otherwise called an
+  alternative to it.
+- A time is shown as `Tue 9 Mar, 09:00-12:30`. It's under the name in every box of a ring or chain.
+  In the text, it's in brackets after the shift that someone takes, and nowhere else.
 - A skill that no shift needs is accepted, since people may list more than is needed. So a
   misspelled skill is another skill, and its owner is told that they lack the real one.
 - Among plans that move equally many people, it trades the most shifts, then fills the most places
@@ -33,21 +44,27 @@ None.
   ring or chain twice.
 - Rings are numbered before chains, the longest first. The notice puts each where it first fits.
 - Someone who trades only some of their offers is both on an arrow and in the panel.
-- A volunteer with no offer is ignored. One with no replacement is listed as unmet.
+- A volunteer with no offer is only counted among the people on the shifts that they work. One with
+  no replacement is listed as unmet.
 - Skills are only asked of people who join a shift, and not of those who stay on it.
 - A list's key may be repeated to add to the list. An item that's listed twice counts once.
 - The file is refused at its first mistake, such as an unknown shift, a name that's used twice, a
-  comma in a shift's name, a control character, a shift that's both offered and accepted by one
-  person, or more offers than a shift has people. The first is the one on the earliest line, and a
-  mistake in a whole shift or volunteer is on the line with its name.
+  comma in a shift's name, a control character, a shift that one person accepts and also works or
+  offers, or more people working or offering a shift than are on it, with each counted once. The
+  first is the one on the earliest line, and a mistake in a whole shift or volunteer is on the line
+  with its name.
+- A `when` line that isn't in the form is refused with an example. An hour may have one digit, but
+  a month, a day or a minute has two. An en dash is only allowed between the times.
+- A `when` line that's wrong still means that every shift needs one. One that was cut off from its
+  shift doesn't.
 - A line isn't blamed for what a later mistake may explain. If `shfit: Mon` is misspelled, that's
   what is reported, and not an earlier `offers: Mon`. That goes for any line that can't be read and
   has the shift's name in it.
 - A comment ends a section if it has `shift:` or `volunteer:` straight after its leading `#` marks
   and spaces, whatever follows. A line with nothing visible is blank. A line that's cut off is told
   the first line that ended the section. Under a title, it's only told where it belongs.
-- A shift isn't blamed for lacking a `places` line that was cut off. An offer of a shift whose name
-  is commented out is still an unknown shift.
+- A shift isn't blamed for lacking a `places` or `when` line that was cut off. An offer of a shift
+  whose name is commented out is still an unknown shift.
 - Lines end with LF or CR LF. Any other line break within a line, even a comment, is a mistake.
 - Characters that don't show, such as a zero-width space, are ignored when the file is read and
   names or skills are compared. A name keeps them when it's drawn. Outside a comment, a mark that

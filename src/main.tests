@@ -218,6 +218,43 @@ test "in a file with no shifts, a mistake on a line is reported instead" with sc
   })
 }
 
+test "a date that doesn't exist is refused on its line" with scenarios {
+  input = """
+    shift: Sun desk
+      when: 2027-02-28 09:00-12:00
+      places: 2
+
+    shift: Mon desk
+      when: 2027-02-29 09:00-12:00
+      places: 2
+    """
+  with_tool(() => {
+    expect run_command("--text", input: input) == refusal(
+      `line 6: "when" needs a real date, a start and a later end, as in `
+        + `"when: 2027-03-09 09:00-12:30"`
+    )
+  })
+}
+
+test "a shift with no time is reported before a wrong time further down" with scenarios {
+  input = """
+    shift: Mon desk
+      when: 2027-03-08 09:00-12:00
+      places: 2
+
+    shift: Tue van
+      places: 2
+
+    shift: Wed desk
+      when: 2027-03-10 12:00-12:00
+      places: 2
+    """
+  with_tool(() => {
+    expect run_command("--text", input: input)
+      == refusal(`line 5: Tue van needs a "when" line, since another shift has one`)
+  })
+}
+
 test "a file that can't be used has its own exit code" with scenarios {
   with_tool(() => {
     expect run_command("x")

@@ -17,6 +17,7 @@ Mistake is Shown {
 pub table Key | parent: Key? {
   title       | none
   shift       | none
+  when        | :shift
   places      | :shift
   vacant      | :shift
   minimum     | :shift

@@ -3,6 +3,7 @@
 // Every mistake is collected, so that the one on the earliest line can be reported. Whatever a
 // mistake leaves in doubt is assumed to be fine, so that an earlier line isn't blamed for it.
 import ./outline { Entry, Key, Mistake, Outline, Section }
+import ./period { Period }
 import ./roster { Roster, Shift, ShiftId, Volunteer }
 import ./spelling
 
@@ -56,11 +57,16 @@ fn Reader.read_shifts(edit self, entries: [Entry]) -> List<ShiftId> {
   shifts
 }
 
+// Returns the first of a key's lines, and refuses a second.
+fn Reader.only_entry(edit self, entries: [Entry]) -> Entry? {
+  if entries.get(1) is some(again) { @refuse(again, "\"{again.key.name}\" is given twice") }
+  entries.first()
+}
+
 // Returns none unless the section has just one line for the key, and it's right.
 fn Reader.read_count(edit self, section: Section, key: Key, most: Size) -> Size? {
   entries = section.entries_for(key)
-  entry = try entries.first()
-  if entries.get(1) is some(again) { @refuse(again, "\"{key.name}\" is given twice") }
+  entry = try @only_entry(entries)
   if spelling.visible(entry.value).to_int() is some(count) and 0 <= count <= most {
     return if entries.size == 1 { count } else { none }
   }
@@ -69,16 +75,33 @@ fn Reader.read_count(edit self, section: Section, key: Key, most: Size) -> Size?
   none
 }
 
-fn Reader.read_shift(edit self, section: Section) -> Shift {
+fn Reader.read_when(edit self, section: Section) -> Period? {
+  entry = try @only_entry(section.entries_for(:when))
+  when = period.parse(spelling.visible(entry.value))
+  if when is none {
+    @refuse(
+      entry,
+      `"when" needs a real date, a start and a later end, as in "when: 2027-03-09 09:00-12:30"`,
+    )
+  }
+
+  when
+}
+
+fn Reader.read_shift(edit self, section: Section, needs_time: Bool) -> Shift {
   heading = section.heading
   if heading.value.contains(",") { @refuse(heading, "a shift's name can't have a comma") }
   if section.lacks(:places) { @refuse(heading, "{heading.value} needs a \"places\" line") }
+  if needs_time and section.lacks(:when) {
+    @refuse(heading, "{heading.value} needs a \"when\" line, since another shift has one")
+  }
 
+  when = @read_when(section)
   places = @read_count(section, :places, Size.largest()) else Size.largest()
   vacant = @read_count(section, :vacant, places) else 0
   minimum = @read_count(section, :minimum, places) else places
   needs = @read_skills(section.entries_for(:needs))
-  Shift { name: heading.value, places, staffed: places - vacant, minimum, needs }
+  Shift { name: heading.value, places, staffed: places - vacant, minimum, needs, when }
 }
 
 fn Reader.read_volunteer(edit self, section: Section, shifts: [Shift]) -> Volunteer {
@@ -133,7 +156,8 @@ pub fn parse(source: Str) -> Roster {
 
   shift_sections = reader.named_sections(sections, :shift)
   reader.name_shifts(shift_sections)
-  for section in shift_sections { roster.shifts.push(reader.read_shift(section)) }
+  has_times = sections.any(section => not section.entries_for(:when).is_empty())
+  for section in shift_sections { roster.shifts.push(reader.read_shift(section, has_times)) }
   for section in reader.named_sections(sections, :volunteer) {
     roster.volunteers.push(reader.read_volunteer(section, roster.shifts))
   }

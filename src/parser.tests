@@ -73,6 +73,35 @@ test "a shift that contradicts itself is refused" {
     == "3: \"{key}\" has to be a whole number from 0 to 2"
 }
 
+const morning = "when: 2027-03-09 09:00-12:30"
+
+test "a shift may have one time, and any other form is refused with an example" {
+  roster = parse("shift: A\nplaces: 1\nWHEN :\t2027-03-09  9:00\u{a0}–\u{a0}12:30 \r\n")
+  expect roster.shifts[0].when is some(when) and when == period.parse("2027-03-09 09:00-12:30")
+
+  wrong = complaint("shift: A\nplaces: 1\nwhen: {each("", "Tuesday", "2027-02-29 09:00-12:00")}")
+  expect wrong.starts_with("3: ") and wrong.ends_with("as in \"{morning}\"")
+  expect complaint("shift: A\n{morning}\nplaces: 1\n{morning}") == `4: "when" is given twice`
+  expect complaint("volunteer: Ann\n{morning}") == `2: "when" belongs under a shift`
+}
+
+test "if any shift has a time, one without is refused on its name line" {
+  (timed, untimed) = ("shift: A\nplaces: 1\n{morning}\n", "shift: B\nplaces: 1\n")
+  refusal = `B needs a "when" line, since another shift has one`
+  expect complaint(timed + untimed) == "4: {refusal}"
+  expect complaint(untimed + timed) == "1: {refusal}"
+  expect complaint(untimed + "shift: A\nplaces: 1\nwhen: soon") == "1: {refusal}"
+  expect complaint(timed + untimed + "# {morning}") == "4: {refusal}"
+  expect complaint(timed + untimed + "\nvacant: 1") == "4: {refusal}"
+
+  // As with "places", it isn't blamed for a line that was cut off or can't be read.
+  expect refused_line(timed + untimed + "\n{morning}") == 7
+  expect refused_line(timed + untimed + "wehn: 2027-03-09 09:00-12:30") == 6
+
+  // A time that was cut off isn't any shift's.
+  expect refused_line(untimed + "shift: A\nplaces: 1\n\n{morning}") == 6
+}
+
 test "a request that contradicts the shifts is refused" {
   start = "shift: A\nplaces: 2\nvacant: 1\nvolunteer: Ann\noffers: A\n"
   expect complaint(start) == "accepted"
@@ -113,11 +142,29 @@ const faulty_passages: List<Text> = [
   "shift: ?\nplaces: 0\nvolunteer: ?\noffers: ?",
 ]
 
+// The same mistakes in a file with times, and those that only such a file can have.
+fn faulty_timed_passages() -> List<Text> {
+  timed = faulty_passages.map(passage => {
+    lines = passage.lines()
+    lines
+      .map(line => if line.starts_with("shift:") { "{line}\n{morning}" } else { "{line}" })
+      .join("\n")
+  })
+
+  timed + [
+    "shift: ?\nplaces: 1\nwhen: soon",
+    "shift: ?\nplaces: 1\n{morning}\n{morning}",
+    "shift: ?\nplaces: 1\n\n{morning}",
+    "shift: ?\nplaces: 1\nshift: ??\nplaces: 1\n{morning}",
+  ]
+}
+
 test "of any two mistakes, the earlier is reported" {
-  for passage in faulty_passages {
+  passages = each(faulty_passages, faulty_timed_passages())
+  for passage in passages {
     first = passage.replace("?", "A")
     expect complaint(first) != "accepted"
-    for later in faulty_passages {
+    for later in passages {
       file = first + "\n" + later.replace("?", "B")
       expect (file, complaint(file)) == (file, complaint(first))
     }
@@ -239,6 +286,7 @@ test "a character that can't be seen changes nothing, wherever it is" {
     small_file + "\nvolunteer: ann",
     small_file + "\nshift: BIG  VAN\nplaces: 1",
     small_file + "\nvolunteer: ",
+    "shift: Van\nplaces: 1\n{morning}",
   )
 
   for c in invisible_chars.chars {

@@ -1,4 +1,5 @@
 // What the coordinator knows before any trade: the shifts, and who wants to trade them.
+import ./period { Period }
 
 // A position in Roster.shifts.
 pub type ShiftId = Size
@@ -12,6 +13,7 @@ pub data Shift {
   staffed: Size,  // The places that are filled now, also by people who aren't trading.
   minimum: Size,
   needs: List<Text> = [],  // Everyone who joins the shift must have all of these skills.
+  when: Period? = none,
 } where staffed <= places, minimum <= places
 
 // Any shift that a volunteer accepts may replace any that they offer.

@@ -1,0 +1,23 @@
+// When a shift is. Times are as they're read on the food bank's clock, with no time zone.
+import time
+
+pub data Period { start: Moment, end: Moment } where start < end
+
+// Reads "09:00" or "9:00".
+fn parse_clock(text: Str) -> time.TimeOfDay? {
+  (hour, some(minute)) = text.trim().cut(':') else return none
+  if hour.size > 2 or minute.size != 2 { return none }
+  time.TimeOfDay.of(try hour.parse_digits(10), try minute.parse_digits(10), 0)
+}
+
+// Reads "2027-03-09 09:00-12:30".
+pub fn parse(text: Str) -> Period? {
+  (day, some(hours)) = text.cut(' ') else return none
+  dashed = hours.replace("–", "-")
+  (from, some(until)) = dashed.cut('-') else return none
+
+  date = try time.Date.parse(day)
+  start = date.at(try parse_clock(from))
+  end = date.at(try parse_clock(until))
+  if start < end { Period { start, end } } else { none }
+}

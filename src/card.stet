@@ -27,8 +27,8 @@ table Hue | strong: Str | pale: Str {
 
 type Role = traded | emptied | vacant
 
-// The box for a place: its shift, and whose it is.
-type Stop { shift: Paragraph, note: Paragraph, role: Role }
+// The box for a place: its shift, its time, which may have no lines, and whose it is.
+type Stop { shift: Paragraph, when: Paragraph, note: Paragraph, role: Role }
 
 pub type Card {
   title: Text,
@@ -61,18 +61,20 @@ fn stops_of(roster: Roster, swap: Swap) -> List<Stop> {
 fn new_stop(roster: Roster, shift: ShiftId, note: Str, role: Role) -> Stop {
   Stop {
     shift: Style.name.wrap(roster.shifts[shift].name, stop_text_width),
+    when: Style.note.wrap(roster.shifts[shift].when?.text() else "", stop_text_width),
     note: Style.note.wrap(note, stop_text_width),
     role,
   }
 }
 
-fn Stop.text_height(self) -> Int { @shift.height() + @note.height() }
+fn Stop.text_width(self) -> Int { max(@shift.width, max(@when.width, @note.width)) }
+fn Stop.text_height(self) -> Int { @shift.height() + @when.height() + @note.height() }
 
 // The size that holds any of the stops.
 fn stop_size(stops: [Stop]) -> Extent {
   var size = Extent { width: 0, height: 0 }
   for stop in stops {
-    size.width = max(size.width, max(stop.shift.width, stop.note.width) + 24)
+    size.width = max(size.width, stop.text_width() + 24)
     size.height = max(size.height, stop.text_height() + 18)
   }
 
@@ -116,7 +118,8 @@ fn Stop.draw(self, rect: Rect, hue: Hue) -> Html {
   Html.join([
     svg.box(rect, 8, paint),
     svg.text(@shift, x, top, svg.ink, :middle),
-    svg.text(@note, x, top + @shift.height(), svg.faint_ink, :middle),
+    svg.text(@when, x, top + @shift.height(), svg.ink, :middle),
+    svg.text(@note, x, top + @shift.height() + @when.height(), svg.faint_ink, :middle),
   ])
 }
 

@@ -1,4 +1,7 @@
+import time
 import ./assignment { Move }
+import ./expected
+import ./period
 import ./plan { Plan }
 import ./samples { random_roster, request, tight_shift }
 
@@ -26,13 +29,24 @@ test "each arrow has its mover's name, and points to the place of someone who le
   for seed in 0..200 {
     roster = random_roster(seed, most_shifts: 12, most_volunteers: 30)
     for swap in Plan(roster).swaps {
-      expected = swap.moves.map(move => {
+      readings = swap.moves.map(move => {
         leaver = swap.moves.first_where(other => other.from == move.to)
         place = leaver.map(other => "Person {other.volunteer}'s place") else "a vacant place"
         "Shift {move.from} / Person {move.volunteer} / Shift {move.to} / {place}"
       })
 
-      expect Card(roster, swap, 0, 1000).readings() == expected
+      expect Card(roster, swap, 0, 1000).readings() == readings
     }
+  }
+}
+
+// In 28 years, each date falls on every day of the week.
+test "a time is one line of its box, whatever the date" {
+  first = time.Date { year: 2027, month: 1, day: 1 }
+  for date in first.through(time.Date { year: 2054, month: 12, day: 31 }) {
+    var shift = tight_shift("Van")
+    shift.when = period.parse("{date} 08:05-23:40")
+    stop = new_stop(Roster { shifts: [shift], volunteers: [] }, 0, "a vacant place", :vacant)
+    expect stop.when.lines.size == 1 and stop.when.lines[0] == expected.time_of(shift)
   }
 }

@@ -1,7 +1,15 @@
-// What people should be told about unmet requests, worked out without src/unmet.stet or
-// src/wording.stet.
+// What people should be told about times and unmet requests, worked out without src/unmet.stet,
+// src/wording.stet or Period.text.
+import time
 import ./plan { Plan }
-import ./roster { Volunteer }
+import ./roster { Shift, Volunteer }
+
+// This is cut out of dates such as "Tue, 09 Mar 2027 09:00:00 GMT".
+pub fn time_of(shift: Shift) -> Text? {
+  when = try shift.when
+  (start, end) = (time.format_http(when.start), time.format_http(when.end))
+  "{start[..3]} {start[5..11].trim_prefix("0")}, {start[17..22]}-{end[17..22]}"
+}
 
 pub data Entry { heading: Text, reasons: List<Text> }
 

@@ -2,7 +2,9 @@ import ./expected
 import ./picture { Picture }
 import ./reading { Trip, unspaced }
 import ./roster { Roster, Shift, Volunteer }
-import ./samples { one_long_swap, random_roster, request, tight_shift, with_awkward_names }
+import ./samples {
+  one_long_swap, random_roster, request, tight_shift, with_awkward_names, with_times,
+}
 
 test "a name is on one arrow for each trade, and in the panel if an offer is left over" {
   for seed in 0..100 {
@@ -39,6 +41,8 @@ test "when nobody can trade, the panel says why" {
 // What follows says what a notice should say, without the help of src/wording.stet or
 // src/unmet.stet.
 
+fn name_and_time(shift: Shift) -> Text { "{shift.name} {expected.time_of(shift) else ""}" }
+
 // For each arrow: its card's heading, the box that it leaves, its name, and the box that it
 // reaches.
 fn expected_trips(plan: Plan) -> List<Text> {
@@ -55,11 +59,8 @@ fn expected_trips(plan: Plan) -> List<Text> {
       left = if is_replaced { "{name}'s place" } else { "place left empty" }
       leaver = swap.moves.first_where(other => other.from == move.to)
       taken = leaver.map(other => "{people[other.volunteer].name}'s place") else "a vacant place"
-      trips.push(
-        unspaced(
-          "{heading} | {shifts[move.from].name} {left} | {name} | {shifts[move.to].name} {taken}"
-        )
-      )
+      (from, to) = (name_and_time(shifts[move.from]), name_and_time(shifts[move.to]))
+      trips.push(unspaced("{heading} | {from} {left} | {name} | {to} {taken}"))
     }
   }
 
@@ -132,9 +133,17 @@ test "a notice shows each trade and each unmet request, and nothing covers them"
   expect_readable(with_awkward_names(roster, seed))
 }
 
+test "every box has its own shift's time under the name, and nothing covers it" {
+  seed = each(0..100)
+  roster = with_times(random_roster(seed, most_shifts: 12, most_volunteers: 30), seed)
+  expect_readable(roster)
+  expect_readable(with_awkward_names(roster, seed))
+}
+
 test "a ring or chain of any length can be followed" {
   people = each(2, 3, 4, 5, 6, 7, 8, 9, 10, 11, 12, 13, 17, 30)
-  roster = one_long_swap(people, is_ring: each(true, false))
+  untimed = one_long_swap(people, is_ring: each(true, false))
+  roster = if each(false, true) { with_times(untimed, people) } else { untimed }
   expect_readable(roster)
   expect_readable(with_awkward_names(roster, people))
 }

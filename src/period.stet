@@ -3,6 +3,20 @@ import time
 
 pub data Period { start: Moment, end: Moment } where start < end
 
+const day_names: [Str; 7] = ["Mon", "Tue", "Wed", "Thu", "Fri", "Sat", "Sun"]
+
+fn clock_text(moment: Moment) -> Text {
+  clock = time.time_of_day(moment)
+  "{clock.hour.zero_pad(2)}:{clock.minute.zero_pad(2)}"
+}
+
+// As in "Tue 9 Mar, 09:00-12:30".
+pub fn Period.text(self) -> Text {
+  date = time.date(@start)
+  month = time.month_names[date.month - 1].first_bytes(3)
+  "{day_names[date.weekday() - 1]} {date.day} {month}, {clock_text(@start)}-{clock_text(@end)}"
+}
+
 // Reads "09:00" or "9:00".
 fn parse_clock(text: Str) -> time.TimeOfDay? {
   (hour, some(minute)) = text.trim().cut(':') else return none

@@ -50,3 +50,9 @@ test "there have to be just two times with one dash, and the second is later" {
 }
 
 expect parse("2027-03-09T09:00-12:30") is none
+
+expect parse("2027-03-09 9:00 – 12:30")?.text() == "Tue 9 Mar, 09:00-12:30"
+expect parse("2028-02-29 0:00-0:05")?.text() == "Tue 29 Feb, 00:00-00:05"
+expect parse("1969-12-31 23:00-23:59")?.text() == "Wed 31 Dec, 23:00-23:59"
+expect parse("0001-01-01 00:00-23:59")?.text() == "Mon 1 Jan, 00:00-23:59"
+expect parse("9999-12-31 00:00-23:59")?.text() == "Fri 31 Dec, 00:00-23:59"

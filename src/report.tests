@@ -1,5 +1,5 @@
 import ./expected
-import ./samples { random_roster }
+import ./samples { random_roster, with_times }
 
 // The lines after the title and the summary.
 fn expected_lines(plan: Plan) -> List<Text> {
@@ -12,7 +12,8 @@ fn expected_lines(plan: Plan) -> List<Text> {
       leaver = swap.moves.first_where(other => other.from == move.to)
       taken = leaver.map(other => "{people[other.volunteer].name}'s place") else "a vacant place"
       (name, from, to) = (people[move.volunteer].name, shifts[move.from].name, shifts[move.to].name)
-      lines.push("  {name} gives up {from} and takes {taken} on {to}.")
+      when = expected.time_of(shifts[move.to]).map(shown => " ({shown})") else ""
+      lines.push("  {name} gives up {from} and takes {taken} on {to}{when}.")
     }
 
     if emptied is some(move) {
@@ -30,6 +31,8 @@ fn expected_lines(plan: Plan) -> List<Text> {
 }
 
 test "the text has every trade and every reason" {
-  plan = Plan(random_roster(each(0..200), most_shifts: 20, most_volunteers: 40, most_offers: 3))
+  seed = each(0..200)
+  roster = random_roster(seed, most_shifts: 20, most_volunteers: 40, most_offers: 3)
+  plan = Plan(if each(false, true) { with_times(roster, seed) } else { roster })
   expect text(plan).lines()[2..].join("\n") == expected_lines(plan).join("\n")
 }

@@ -1,5 +1,7 @@
 // Rosters for the tests of every module.
 import random
+import time
+import ./period { Period }
 import ./roster { Roster, Shift, ShiftId, Volunteer }
 
 // A shift with no vacant place and nobody to spare.
@@ -44,6 +46,21 @@ pub fn random_roster(
 fn random_skills(edit rng: random.Rng, probability: F64) -> List<Text> {
   skills: List<Text> = ["driving", "lifting"]
   skills.filter(_ => rng.chance(probability))
+}
+
+// The same roster, on a few days in a row. Shifts last up to four hours, and begin and end on the
+// hour or a minute past it, so that many just touch or only just overlap.
+pub fn with_times(take roster: Roster, seed: Int, days: Int = 2) -> Roster {
+  var rng = random.new(seed)
+  first_day = rng.below(30_000)
+  for edit shift in roster.shifts {
+    midnight = time.Date.from_day_number(first_day + rng.below(days)).start_of_day()
+    hour = midnight + 1h * rng.between(8, 16)
+    start = hour + 1m * Int(rng.chance(0.2))
+    shift.when = Period { start, end: hour + 1h * rng.between(1, 4) + 1m * Int(rng.chance(0.2)) }
+  }
+
+  roster
 }
 
 // Pieces of a name that are wide, narrow, unbreakable, outside ASCII or special in XML.

@@ -255,6 +255,28 @@ test "a shift with no time is reported before a wrong time further down" with sc
   })
 }
 
+test "a shift is refused if more people work or offer it than are on it" with scenarios {
+  input = """
+    shift: Mon desk
+      places: 1
+
+    shift: Tue van
+      places: 2
+      vacant: 1
+
+    volunteer: Ann
+      works: Mon desk, Tue van
+      offers: Mon desk
+
+    volunteer: Ben
+      offers: Tue van
+    """
+  with_tool(() => {
+    expect run_command("--text", input: input)
+      == refusal("line 4: Tue van has 1 person on it, but 2 volunteers work or offer it")
+  })
+}
+
 test "a file that can't be used has its own exit code" with scenarios {
   with_tool(() => {
     expect run_command("x")

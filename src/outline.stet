@@ -24,6 +24,7 @@ pub table Key | parent: Key? {
   needs       | :shift
   volunteer   | none
   skills      | :volunteer
+  works       | :volunteer
   offers      | :volunteer
   accepts     | :volunteer
 }

@@ -106,13 +106,18 @@ fn Reader.read_shift(edit self, section: Section, needs_time: Bool) -> Shift {
 
 fn Reader.read_volunteer(edit self, section: Section, shifts: [Shift]) -> Volunteer {
   name = section.heading.value
+  works = @read_shifts(section.entries_for(:works))
   offers = @read_shifts(section.entries_for(:offers))
   accepts = @read_shifts(section.entries_for(:accepts))
   if offers.first_where(shift => accepts.has(shift)) is some(both) {
     @refuse(section.heading, "{name} both offers and accepts {shifts[both].name}")
   }
 
-  Volunteer { name, skills: @read_skills(section.entries_for(:skills)), offers, accepts }
+  if works.first_where(shift => accepts.has(shift)) is some(both) {
+    @refuse(section.heading, "{name} both works and accepts {shifts[both].name}")
+  }
+
+  Volunteer { name, skills: @read_skills(section.entries_for(:skills)), works, offers, accepts }
 }
 
 // The sections that begin with the key, leaving out any that repeats a name.
@@ -162,13 +167,19 @@ pub fn parse(source: Str) -> Roster {
     roster.volunteers.push(reader.read_volunteer(section, roster.shifts))
   }
 
-  for id, offers in roster.offer_counts() {
+  offer_counts = roster.offer_counts()
+  for id, workers in roster.worker_counts() {
     shift = roster.shifts[id]
-    if offers > shift.staffed {
+    if workers > shift.staffed {
+      listed = if workers == offer_counts[id] {
+        workers.with_noun("offer")
+      } else {
+        workers.with_noun("volunteer works or offers it", "volunteers work or offer it")
+      }
+
       reader.refuse(
         shift_sections[id].heading,
-        "{shift.name} has {shift.staffed.with_noun("person", "people")} on it, but "
-          + offers.with_noun("offer"),
+        "{shift.name} has {shift.staffed.with_noun("person", "people")} on it, but {listed}",
       )
     }
   }

@@ -1,6 +1,7 @@
 import random
+import time
 import ./outline { Mistake }
-import ./samples { random_roster, with_awkward_names }
+import ./samples { random_roster, with_awkward_names, with_times, with_works }
 
 fn complaint(source: Str) -> Text {
   _ = parse(source) catch Mistake(mistake) { return "{mistake.line}: {mistake.message}" }
@@ -111,6 +112,26 @@ test "a request that contradicts the shifts is refused" {
   expect complaint(start + "volunteer: Ben\noffers: A") == "1: A has 1 person on it, but 2 offers"
 }
 
+test "works is a list like offers, which it may repeat, and needs no times" {
+  roster = parse(
+    "volunteer: Ann\nworks: b, A, B,\noffers: A\nworks: Van #2\n"
+      + "shift: A\nplaces: 1\nshift: B\nplaces: 1\nshift: Van #2\nplaces: 1"
+  )
+  expect roster.volunteers == [Volunteer { name: "Ann", works: [1, 0, 2], offers: [0] }]
+}
+
+test "a shift that someone works has to exist, have a place for them, and not be accepted" {
+  start = "shift: A\nplaces: 2\nvacant: 1\nvolunteer: Ann\nworks: A\n"
+  expect complaint(start + each("", "offers: A", "works: a")) == "accepted"
+  expect complaint(start + "works: B") == `6: there's no shift called "B"`
+  expect complaint(start + "accepts: A") == "4: Ann both works and accepts A"
+  expect complaint(
+    start + "volunteer: Ben\n" + each("works: A", "offers: A", "works: A\noffers: A")
+  ) == "1: A has 1 person on it, but 2 volunteers work or offer it"
+  expect complaint(start.replace("vacant: 1", "vacant: 2"))
+    == "1: A has 0 people on it, but 1 volunteer works or offers it"
+}
+
 test "an unknown shift is reported before a wrong number further down" {
   expect complaint("volunteer: x\noffers: Z\nshift: A\nplaces: q")
     == `2: there's no shift called "Z"`
@@ -129,6 +150,8 @@ const faulty_passages: List<Text> = [
   "volunteer: ?\noffers: ?",
   "volunteer: ?\naccepts: ?",
   "volunteer: ?\noffers: ?\naccepts: ?\nshift: ?\nplaces: 1",
+  "volunteer: ?\nworks: ?",
+  "volunteer: ?\nworks: ?\naccepts: ?\nshift: ?\nplaces: 1",
   "title: ?\ntitle: ?",
   "shift: ?",
   "shift:\nplaces: 1",
@@ -140,6 +163,7 @@ const faulty_passages: List<Text> = [
   "shift: ?\nplaces: 1\nvacant: 2",
   "shift: ?\nminimum: 2\nplaces: 1",
   "shift: ?\nplaces: 0\nvolunteer: ?\noffers: ?",
+  "shift: ?\nplaces: 0\nvolunteer: ?\nworks: ?",
 ]
 
 // The same mistakes in a file with times, and those that only such a file can have.
@@ -208,10 +232,15 @@ fn written_out(roster: Roster, seed: Int) -> Text {
     shifts.add(
       "vacant: {shift.places - shift.staffed}\n" + list_lines("needs", shift.needs, edit rng)
     )
+    if shift.when is some(when) {
+      (start, end) = (time.format(when.start), time.format(when.end))
+      shifts.add("when: {start[..10]} {start[11..16]}-{end[11..16]}\n")
+    }
   }
 
   for person in roster.volunteers {
     people.add("volunteer: {person.name}\n" + list_lines("skills", person.skills, edit rng))
+    people.add(list_lines("works", person.works.map(id => roster.shifts[id].name), edit rng))
     people.add(list_lines("offers", person.offers.map(id => roster.shifts[id].name), edit rng))
     people.add(list_lines("accepts", person.accepts.map(id => roster.shifts[id].name), edit rng))
   }
@@ -228,7 +257,8 @@ test "a roster that's written out reads back the same" {
     most_offers: 4,
     leeway: 1 + seed * seed,
   )
-  roster = with_awkward_names(plain, seed)
+  varied = each(plain, with_works(plain, seed), with_times(with_works(plain, seed), seed))
+  roster = with_awkward_names(varied, seed)
   expect parse(written_out(roster, seed)) == roster
 }
 

@@ -20,6 +20,7 @@ pub data Shift {
 pub data Volunteer {
   name: Text,
   skills: List<Text> = [],
+  works: List<ShiftId> = [],  // The shifts that they're on now. Their offers needn't be repeated.
   offers: List<ShiftId> = [],
   accepts: List<ShiftId> = [],
 }
@@ -38,10 +39,11 @@ pub fn Volunteer.is_qualified_for(self, shift: Shift) -> Bool {
   shift.needs.all(skill => @skills.has(skill))
 }
 
-// Every shift that a volunteer names exists, and nobody both offers and accepts the same one.
+// Every shift that a volunteer names exists, and nobody accepts one that they work or offer.
 pub fn Roster.is_consistent(self) -> Bool {
   @volunteers.all(volunteer => {
     volunteer.offers.all(shift => shift < @shifts.size and not volunteer.accepts.has(shift))
+      and volunteer.works.all(shift => shift < @shifts.size and not volunteer.accepts.has(shift))
       and volunteer.accepts.all(shift => shift < @shifts.size)
   })
 }
@@ -51,6 +53,18 @@ pub fn Roster.offer_counts(self) -> List<Int> {
   var counts = List.filled(@shifts.size, 0)
   for volunteer in @volunteers {
     for shift in volunteer.offers { counts[shift] += 1 }
+  }
+
+  counts
+}
+
+// How many volunteers work or offer each shift.
+pub fn Roster.worker_counts(self) -> List<Int> {
+  var counts = @offer_counts()
+  for volunteer in @volunteers {
+    for shift in volunteer.works {
+      if not volunteer.offers.has(shift) { counts[shift] += 1 }
+    }
   }
 
   counts

@@ -63,6 +63,26 @@ pub fn with_times(take roster: Roster, seed: Int, days: Int = 2) -> Roster {
   roster
 }
 
+// The same roster, in which people also work up to two shifts that they don't accept, and may have
+// offered. A shift grows to hold them, so it has as many vacant places and spare people as before.
+pub fn with_works(take roster: Roster, seed: Int) -> Roster {
+  var rng = random.new(seed)
+  for edit person in roster.volunteers {
+    for _ in 0..rng.below(3) {
+      id = ShiftId(rng.below(roster.shifts.size))
+      if person.accepts.has(id) or person.works.has(id) { continue }
+      person.works.push(id)
+      if person.offers.has(id) { continue }
+
+      shift = roster.shifts[id]
+      (places, staffed, minimum) = (shift.places + 1, shift.staffed + 1, shift.minimum + 1)
+      roster.shifts[id] = Shift { ..shift, places, staffed, minimum }
+    }
+  }
+
+  roster
+}
+
 // Pieces of a name that are wide, narrow, unbreakable, outside ASCII or special in XML.
 const name_pieces: List<Text> = [
   "Al ", "Okonkwo-Baptiste ", "WWWWWWWWWWWW", "illi", "山田太郎", "Zoë ", "<Q&A> ",

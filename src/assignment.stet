@@ -4,6 +4,7 @@
 // to the sink through one of that shift's places. Everyone staying put is a full flow, so every
 // offer always ends up somewhere, and the costs choose the best way.
 import graph
+import ./replacements
 import ./roster { Roster, Shift, ShiftId, Volunteer, VolunteerId }
 
 // A volunteer gives up a place on one shift for a place on another.
@@ -68,7 +69,7 @@ type Choices { keep: List<Choice>, join: List<Choice> }
 fn Network.add_volunteer(
   edit self,
   volunteer: Volunteer,
-  shifts: [Shift],
+  roster: Roster,
   unmoved_cost: Int,
 ) -> Choices {
   node = @add_node()
@@ -79,13 +80,13 @@ fn Network.add_volunteer(
   @add_edge(node, keeping, max(volunteer.offers.size - 1, 0), kept_shift_cost)
   @add_edge(node, keeping, 1, kept_shift_cost + unmoved_cost)
 
-  qualified = volunteer.accepts.filter(shift => volunteer.is_qualified_for(shifts[shift]))
+  open = replacements.open_shifts(roster, volunteer)
   Choices {
     keep: volunteer.offers.map(shift => Choice {
       shift,
       edge: @add_edge(keeping, shift_node(shift), 1),
     }),
-    join: qualified.map(shift => Choice { shift, edge: @add_edge(node, shift_node(shift), 1) }),
+    join: open.map(shift => Choice { shift, edge: @add_edge(node, shift_node(shift), 1) }),
   }
 }
 
@@ -102,9 +103,8 @@ pub fn best_moves(roster: Roster) -> List<Move> {
 
   // One more person moved outweighs all the trades together.
   unmoved_cost = kept_shift_cost * (all_offers + 1)
-  choices = roster.volunteers.map(
-    volunteer => network.add_volunteer(volunteer, roster.shifts, unmoved_cost)
-  )
+  choices =
+    roster.volunteers.map(volunteer => network.add_volunteer(volunteer, roster, unmoved_cost))
 
   built = graph.Network.from_edges(network.node_count, network.edges) else {
     panic("every edge joins two nodes of the network")

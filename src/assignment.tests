@@ -1,4 +1,5 @@
-import ./samples { random_roster, request, tight_shift }
+import ./overlaps
+import ./samples { random_roster, request, tight_shift, with_clashes }
 
 test "three people trade in a circle where no two could" {
   roster = Roster {
@@ -96,6 +97,7 @@ fn best_score(roster: Roster, offers: [(VolunteerId, ShiftId)], edit moves: List
   for to in person.accepts {
     if roster.shifts[to].needs.any(skill => not person.skills.has(skill)) { continue }
     if moves.any(move => move.volunteer == volunteer and move.to == to) { continue }
+    if not overlaps.clashes(roster, person, to).is_empty() { continue }
     moves.push(Move { volunteer, from, to })
     other = best_score(roster, offers[1..], edit moves)
     if other > best { best = other }
@@ -117,6 +119,14 @@ fn best_possible(roster: Roster) -> Score {
 test "no plan is better, on small rosters where every plan can be tried" {
   for seed in 0..3_000 {
     roster = random_roster(seed, most_shifts: 5, most_volunteers: 7)
+    expect (seed, score(roster, best_moves(roster))) == (seed, best_possible(roster))
+  }
+}
+
+test "no plan is better, on small rosters with times" {
+  for seed in 0..5_000 {
+    untimed = random_roster(seed, most_shifts: 8, most_volunteers: 5, most_offers: 3, leeway: 2)
+    roster = with_clashes(untimed, seed, days: 1 + seed % 4)
     expect (seed, score(roster, best_moves(roster))) == (seed, best_possible(roster))
   }
 }

@@ -5,7 +5,8 @@
 // than the volunteers and the shifts would make in all if each did its best alone, which is the
 // ceiling. With the right prices, the best plan reaches it. (This is linear programming duality.)
 import ./assignment { Move }
-import ./roster { Roster, ShiftId, Volunteer, VolunteerId }
+import ./replacements
+import ./roster { Roster, ShiftId, VolunteerId }
 import ./safety
 
 part proofs/ceiling
@@ -29,15 +30,10 @@ pub spec fn is_no_better(roster: Roster, other: [Move], moves: [Move]) -> Bool {
 
 spec fn price(prices: Prices, shift: Int) -> Int { prices.places.get(shift) else 0 }
 
-spec fn may_join(roster: Roster, volunteer: Volunteer, shift: Int) -> Bool {
-  0 <= shift < roster.shifts.size
-    and every skill in roster.shifts[shift].needs { volunteer.skills.has(skill) }
-}
-
 spec fn volunteer_ceiling(roster: Roster, prices: Prices, id: Int) -> Int {
   volunteer = roster.volunteers.get(id) else return 0
   advance = prices.advances.get(id) else return 0
-  joinable = volunteer.accepts.filter(shift => may_join(roster, volunteer, shift))
+  joinable = volunteer.accepts.filter(shift => replacements.is_open(roster, volunteer, shift))
   max(prices.person + 1 - advance.giving - advance.taking, 0)
     + volunteer.offers.sum(shift => max(advance.giving + price(prices, shift), 0))
     + joinable.sum(shift => max(advance.taking - price(prices, shift), 0))
@@ -92,24 +88,13 @@ fn count_people(roster: Roster, moves: [Move]) -> Int {
   count
 }
 
-fn joinable_shifts(roster: Roster, volunteer: Volunteer) -> List<ShiftId> {
-  claim result == volunteer.accepts.filter(shift => may_join(roster, volunteer, shift))
-
-  var joinable = List<ShiftId>()
-  for id in volunteer.accepts {
-    if volunteer.is_qualified_for(roster.shifts[id]) { joinable.push(id) }
-  }
-
-  joinable
-}
-
 fn best_profit(roster: Roster, prices: Prices, id: VolunteerId) -> Int {
   require id < roster.volunteers.size, id < prices.advances.size
   claim result == volunteer_ceiling(roster, prices, id)
 
   volunteer = roster.volunteers[id]
   advance = prices.advances[id]
-  joinable = joinable_shifts(roster, volunteer)
+  joinable = replacements.open_shifts(roster, volunteer)
   max(prices.person + 1 - advance.giving - advance.taking, 0)
     + volunteer.offers.sum(shift => max(advance.giving + prices.places[shift], 0))
     + joinable.sum(shift => max(advance.taking - prices.places[shift], 0))

@@ -1,6 +1,7 @@
 // What people should be told about times and unmet requests, worked out without src/unmet.stet,
 // src/wording.stet or Period.text.
 import time
+import ./overlaps
 import ./plan { Plan }
 import ./roster { Shift, Volunteer }
 
@@ -17,6 +18,10 @@ fn reason(plan: Plan, person: Volunteer, wanted: Int, kept: Str) -> Text {
   shift = plan.roster.shifts[wanted]
   missing = shift.needs.filter(skill => not person.skills.has(skill))
   if not missing.is_empty() { return "{shift.name} needs {missing.join(" and ")}." }
+
+  if overlaps.clashes(plan.roster, person, wanted).first() is some(present) {
+    return "{shift.name} overlaps {plan.roster.shifts[present].name}."
+  }
 
   gain = plan.moves().sum(move => Int(move.to == wanted) - Int(move.from == wanted))
   if shift.staffed + gain == shift.places { return "{shift.name} is full." }

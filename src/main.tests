@@ -277,6 +277,123 @@ test "a shift is refused if more people work or offer it than are on it" with sc
   })
 }
 
+test "a replacement may overlap a lone offer, but not a shift that's kept" with scenarios {
+  input = """
+    shift: Mon sorting
+      when: 2028-02-28 9:00 – 12:00
+      places: 3
+
+    shift: Mon van
+      when: 2028-02-28 08:00-13:00
+      places: 2
+      minimum: 1
+
+    shift: Tue desk
+      when: 2028-02-29 09:00-12:00
+      places: 4
+      minimum: 3
+
+    shift: Tue van
+      when: 2028-02-29 11:59-14:00
+      places: 3
+      vacant: 2
+
+    shift: Tue pantry
+      when: 2028-02-29 12:00-15:00
+      places: 2
+
+    volunteer: Ann
+      works: Mon van, Tue desk
+      offers: Mon sorting
+      accepts: Tue van, Tue pantry
+
+    volunteer: Ben
+      offers: Tue pantry
+      accepts: Mon sorting
+
+    volunteer: Cy
+      works: Tue pantry, Tue desk
+      offers: Mon van
+      accepts: Tue van
+
+    volunteer: Dev
+      works: Tue desk
+      offers: Tue desk
+      accepts: Tue van
+    """
+  stdout = """
+    Shift swaps
+    3 of 4 volunteers can move, in 1 ring and 1 chain.
+
+    Ring 1
+      Ann gives up Mon sorting and takes Ben's place on Tue pantry (Tue 29 Feb, 12:00-15:00).
+      Ben gives up Tue pantry and takes Ann's place on Mon sorting (Mon 28 Feb, 09:00-12:00).
+
+    Chain 2
+      Dev gives up Tue desk and takes a vacant place on Tue van (Tue 29 Feb, 11:59-14:00).
+      A place on Tue desk is left empty.
+
+    Unmet requests
+      Cy keeps Mon van.
+        Tue van overlaps Tue desk.
+
+    """
+  with_tool(() => {
+    expect run_command("--text", input: input) == CommandResult { stdout }
+  })
+}
+
+test "with two offers, a replacement may not overlap even the one that's traded" with scenarios {
+  input = """
+    shift: Mon van
+      when: 2027-03-08 08:00-13:00
+      places: 2
+      minimum: 1
+
+    shift: Mon sorting
+      when: 2027-03-08 09:00-12:00
+      places: 4
+      vacant: 2
+
+    shift: Mon kitchen
+      when: 2027-03-08 10:00-14:00
+      places: 3
+      vacant: 1
+      needs: food hygiene
+
+    shift: Wed desk
+      when: 2027-03-10 09:00-12:00
+      places: 2
+
+    shift: Thu pantry
+      when: 2027-03-11 09:00-12:00
+      places: 4
+      vacant: 1
+      minimum: 2
+
+    volunteer: Ann
+      offers: Mon van, Wed desk
+      accepts: Mon sorting, Mon kitchen, Thu pantry
+    """
+  stdout = """
+    Shift swaps
+    1 of 1 volunteer can move, in 1 chain.
+
+    Chain 1
+      Ann gives up Mon van and takes a vacant place on Thu pantry (Thu 11 Mar, 09:00-12:00).
+      A place on Mon van is left empty.
+
+    Unmet requests
+      Ann keeps Wed desk.
+        Mon sorting overlaps Mon van.
+        Mon kitchen needs food hygiene.
+
+    """
+  with_tool(() => {
+    expect run_command("--text", input: input) == CommandResult { stdout }
+  })
+}
+
 test "a file that can't be used has its own exit code" with scenarios {
   with_tool(() => {
     expect run_command("x")

@@ -7,6 +7,7 @@
 import graph
 import ./assignment { Move }
 import ./ceiling { Advance, Prices }
+import ./replacements
 import ./roster { Roster, ShiftId, VolunteerId }
 
 // Chains begin and end at this node.
@@ -35,8 +36,7 @@ fn Changes.add_volunteer(edit self, roster: Roster, id: VolunteerId, own: [Move]
     @add_step(shift_node(shift), giving, own.any(move => move.from == shift))
   }
 
-  for shift in volunteer.accepts {
-    if not volunteer.is_qualified_for(roster.shifts[shift]) { continue }
+  for shift in replacements.open_shifts(roster, volunteer) {
     @add_step(taking, shift_node(shift), own.any(move => move.to == shift))
   }
 

@@ -1,5 +1,5 @@
 import ./expected
-import ./samples { random_roster, with_times }
+import ./samples { random_roster, with_clashes }
 
 // The lines after the title and the summary.
 fn expected_lines(plan: Plan) -> List<Text> {
@@ -33,6 +33,6 @@ fn expected_lines(plan: Plan) -> List<Text> {
 test "the text has every trade and every reason" {
   seed = each(0..200)
   roster = random_roster(seed, most_shifts: 20, most_volunteers: 40, most_offers: 3)
-  plan = Plan(if each(false, true) { with_times(roster, seed) } else { roster })
+  plan = Plan(if each(false, true) { with_clashes(roster, seed, days: 4) } else { roster })
   expect text(plan).lines()[2..].join("\n") == expected_lines(plan).join("\n")
 }

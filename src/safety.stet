@@ -1,10 +1,12 @@
 // The rules that a set of swaps has to keep, and the check that decides whether it does. The
 // solver only proposes, so nothing here depends on how it works.
 import ./assignment { Move }
+import ./replacements
 import ./roster { Roster, Shift, ShiftId }
 import ./swaps { Swap }
 
-// The mover offered the old shift, and accepted and is qualified for the new one.
+// The mover offered the old shift, and accepted and is qualified for the new one, which none of
+// their present shifts rules out.
 pub spec fn is_agreed(roster: Roster, move: Move) -> Bool {
   if move.volunteer >= roster.volunteers.size { return false }
   if move.from >= roster.shifts.size or move.to >= roster.shifts.size { return false }
@@ -12,7 +14,9 @@ pub spec fn is_agreed(roster: Roster, move: Move) -> Bool {
   person.offers.has(move.from)
     and person.accepts.has(move.to)
     and not person.offers.has(move.to)
-    and every skill in roster.shifts[move.to].needs { person.skills.has(skill) }
+    and not person.works.has(move.to)
+    and (every skill in roster.shifts[move.to].needs { person.skills.has(skill) })
+    and not replacements.is_ruled_out(roster, person, move.to)
 }
 
 // Nobody gives up the same shift twice, or receives the same shift twice.
@@ -63,7 +67,9 @@ fn check_agreed(roster: Roster, move: Move) -> Bool {
     and person.offers.has(move.from)
     and person.accepts.has(move.to)
     and not person.offers.has(move.to)
+    and not person.works.has(move.to)
     and person.is_qualified_for(shift)
+    and replacements.first_clash(roster, person, move.to) is none
 }
 
 fn check_one_for_one(moves: [Move]) -> Bool {

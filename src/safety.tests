@@ -1,5 +1,5 @@
 import ./roster { Volunteer }
-import ./samples { request, tight_shift }
+import ./samples { request, tight_shift, timed_shift }
 
 // Mon can spare one person, and Tue has one vacant place.
 fn week() -> Roster {
@@ -55,4 +55,23 @@ test "no shift is overfilled or drained" {
 test "a swap has to link up, and can't rely on another" {
   expect not passes([[(0, 0, 1), (2, 0, 3)]])
   expect not passes([[(0, 0, 1)], [(1, 1, 3)]])
+}
+
+// Ann gives up her offers, in order, for vacant places on these shifts.
+fn passes_with_times(ann: Volunteer, taken: [ShiftId]) -> Bool {
+  hours = ["6:00-7:00", "7:00-8:00", "7:30-9:00", "9:00-12:00", "11:00-14:00", "13:00-16:00"]
+  shifts = hours.map(span => Shift { ..timed_shift("2027-03-09 {span}"), places: 3, minimum: 0 })
+  swaps = List.filled_by(taken.size, at => Swap {
+    moves: [Move { volunteer: 0, from: ann.offers[at], to: taken[at] }],
+  })
+
+  check(Roster { shifts, volunteers: [ann] }, swaps)
+}
+
+test "nobody takes a shift that overlaps one that they may keep" {
+  expect passes_with_times(request("Ann", [1], [2]), [2])
+  expect not passes_with_times(request("Ann", [1, 0], [2]), [2])
+  expect not passes_with_times(Volunteer { name: "Ann", works: [1], offers: [0], accepts: [2] }, [
+    2,
+  ])
 }

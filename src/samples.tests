@@ -7,6 +7,11 @@ import ./roster { Roster, Shift, ShiftId, Volunteer }
 // A shift with no vacant place and nobody to spare.
 pub fn tight_shift(name: Str) -> Shift { Shift { name, places: 2, staffed: 2, minimum: 2 } }
 
+// The same, but it's named for its time, which is written as in a file.
+pub fn timed_shift(when: Str) -> Shift {
+  Shift { ..tight_shift(when), when: period.parse(when) else panic("not a time") }
+}
+
 pub fn request(name: Str, take offers: List<ShiftId>, take accepts: List<ShiftId>) -> Volunteer {
   Volunteer { name, offers, accepts }
 }
@@ -81,6 +86,10 @@ pub fn with_works(take roster: Roster, seed: Int) -> Roster {
   }
 
   roster
+}
+
+pub fn with_clashes(take roster: Roster, seed: Int, days: Int = 2) -> Roster {
+  with_times(with_works(roster, seed), seed, days)
 }
 
 // Pieces of a name that are wide, narrow, unbreakable, outside ASCII or special in XML.

@@ -2,13 +2,15 @@
 import ./assignment { Move }
 import ./ceiling
 import ./plan { Plan }
-import ./roster { Roster, Shift, ShiftId, Volunteer, VolunteerId }
+import ./replacements
+import ./roster { Roster, ShiftId, Volunteer, VolunteerId }
 import ./safety
 
 part proofs/unmet
 
 pub type Obstacle =
   | lacks_skills(List<Text>)
+  | overlaps(ShiftId)
   | full
   | cannot_be_spared  // The wanted shift has room, but the volunteer's own is at its minimum.
 
@@ -18,9 +20,11 @@ pub data Refusal { wanted: ShiftId, obstacle: Obstacle }
 // accepted and didn't receive.
 pub data Unmet { volunteer: VolunteerId, kept: List<ShiftId>, refusals: List<Refusal> }
 
-fn obstacle(volunteer: Volunteer, wanted: Shift, headcount: Int) -> Obstacle {
+fn obstacle(roster: Roster, volunteer: Volunteer, id: ShiftId, headcount: Int) -> Obstacle {
+  wanted = roster.shifts[id]
   missing = wanted.needs.filter(skill => not volunteer.skills.has(skill))
   if not missing.is_empty() { return :lacks_skills(missing) }
+  if replacements.first_clash(roster, volunteer, id) is some(present) { return :overlaps(present) }
   if headcount == wanted.places { return :full }
 
   // Nothing else can be in the way, or the best plan would have made this move too.
@@ -53,7 +57,7 @@ spec fn headcount(roster: Roster, moves: [Move], shift: Int) -> Int {
   (roster.shifts.get(shift)?.staffed else 0) + safety.gain(moves, shift)
 }
 
-// The obstacle is really there, once all the moves are made.
+// The obstacle is really there once all the moves are made, and it's the first that applies.
 spec fn is_true(
   roster: Roster,
   moves: [Move],
@@ -64,10 +68,16 @@ spec fn is_true(
   person = roster.volunteers.get(volunteer) else return false
   wanted = roster.shifts.get(refusal.wanted) else return false
   missing = wanted.needs.filter(skill => not person.skills.has(skill))
+  is_open = replacements.is_open(roster, person, refusal.wanted)
   match refusal.obstacle {
     :lacks_skills(skills) => skills.size > 0 and skills == missing
-    :full => missing.size == 0 and headcount(roster, moves, refusal.wanted) == wanted.places
-    :cannot_be_spared => missing.size == 0
+    :overlaps(other) => missing.size == 0
+      and replacements.rules_out(roster, person, other, refusal.wanted)
+      and every earlier in 0..other {
+        not replacements.rules_out(roster, person, earlier, refusal.wanted)
+      }
+    :full => is_open and headcount(roster, moves, refusal.wanted) == wanted.places
+    :cannot_be_spared => is_open
       and headcount(roster, moves, refusal.wanted) < wanted.places
       and every id in kept {
         id < roster.shifts.size and headcount(roster, moves, id) <= roster.shifts[id].minimum
@@ -82,11 +92,8 @@ fn request_of(roster: Roster, id: VolunteerId, moves: [Move], headcounts: [Int])
   claim every refusal in result.refusals {
     refusal.wanted < roster.shifts.size
       and refusal.wanted < headcounts.size
-      and refusal.obstacle == obstacle(
-        roster.volunteers[id],
-        roster.shifts[refusal.wanted],
-        headcounts[refusal.wanted],
-      )
+      and refusal.obstacle
+        == obstacle(roster, roster.volunteers[id], refusal.wanted, headcounts[refusal.wanted])
   }
 
   claim every shift in roster.volunteers[id].offers {
@@ -101,7 +108,7 @@ fn request_of(roster: Roster, id: VolunteerId, moves: [Move], headcounts: [Int])
     kept: volunteer.offers.filter(shift => not own.any(move => move.from == shift)),
     refusals: missed.map(wanted => Refusal {
       wanted,
-      obstacle: obstacle(volunteer, roster.shifts[wanted], headcounts[wanted]),
+      obstacle: obstacle(roster, volunteer, wanted, headcounts[wanted]),
     }),
   }
 }

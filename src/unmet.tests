@@ -1,4 +1,6 @@
-import ./samples { random_roster, request, tight_shift }
+import ./overlaps
+import ./roster { Shift }
+import ./samples { random_roster, request, tight_shift, with_clashes }
 
 test "each shift that wasn't received has its reason" {
   roster = Roster {
@@ -37,8 +39,10 @@ test "someone who trades one of two shifts is listed for the other" {
 }
 
 test "no reason is left out, and each is true once the swaps are made" {
+  has_times = each(false, true)
   for seed in 0..1_000 {
-    roster = random_roster(seed, most_shifts: 12, most_volunteers: 30)
+    untimed = random_roster(seed, most_shifts: 12, most_volunteers: 30)
+    roster = if has_times { with_clashes(untimed, seed) } else { untimed }
     plan = Plan(roster)
     moves = plan.moves()
     after = List.filled_by(
@@ -58,6 +62,7 @@ test "no reason is left out, and each is true once the swaps are made" {
         expect match refusal.obstacle {
           :lacks_skills(skills) =>
             skills.size > 0 and skills == wanted.needs.filter(s => not person.skills.has(s))
+          :overlaps(other) => overlaps.clashes(roster, person, refusal.wanted).first() == other
           :full => after[refusal.wanted] == wanted.places
           :cannot_be_spared => after[refusal.wanted] < wanted.places
             and unmet.kept.all(id => after[id] <= roster.shifts[id].minimum)

@@ -42,9 +42,10 @@ pub fn kept_shifts(roster: Roster, request: Unmet) -> Text {
   request.kept.map(shift => roster.shifts[shift].name).join(" and ")
 }
 
-fn explain(obstacle: Obstacle, kept: Str) -> Text {
+fn explain(roster: Roster, obstacle: Obstacle, kept: Str) -> Text {
   match obstacle {
     :lacks_skills(skills) => "needs {skills.join(" and ")}"
+    :overlaps(other) => "overlaps {roster.shifts[other].name}"
     :full => "is full"
     :cannot_be_spared => "has room, but {kept} can't spare anyone"
   }
@@ -59,6 +60,6 @@ pub fn reasons(roster: Roster, request: Unmet) -> List<Text> {
 
   kept = kept_shifts(roster, request)
   request.refusals.map(
-    refusal => "{roster.shifts[refusal.wanted].name} {explain(refusal.obstacle, kept)}."
+    refusal => "{roster.shifts[refusal.wanted].name} {explain(roster, refusal.obstacle, kept)}."
   )
 }

@@ -7,11 +7,8 @@ proof fn reason_is_true(plan: Plan, request: Unmet, refusal: Refusal, people: In
   require refusal.wanted < plan.roster.shifts.size, request.volunteer < plan.roster.volunteers.size
   require people == headcount(plan.roster, plan.moves(), refusal.wanted)
   require Int.min_value() <= people <= Int.max_value()
-  require refusal.obstacle == obstacle(
-    plan.roster.volunteers[request.volunteer],
-    plan.roster.shifts[refusal.wanted],
-    people,
-  )
+  require refusal.obstacle
+    == obstacle(plan.roster, plan.roster.volunteers[request.volunteer], refusal.wanted, people)
   claim is_true(plan.roster, plan.moves(), request.volunteer, request.kept, refusal)
 
   spec roster = plan.roster

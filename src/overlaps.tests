@@ -1,0 +1,17 @@
+// The ticket's rules about overlaps, worked out slowly and without src/replacements.stet.
+import ./roster { Roster, ShiftId, Volunteer }
+
+// If two shifts share any time, they share the moment at which one of them starts.
+pub fn share_time(roster: Roster, a: ShiftId, b: ShiftId) -> Bool {
+  both = [a, b].filter_map(id => roster.shifts[id].when)
+  both.size == 2 and both.any(one => both.all(other => other.start <= one.start < other.end))
+}
+
+// The shifts that rule out the wanted one, in the order of the file.
+pub fn clashes(roster: Roster, person: Volunteer, wanted: ShiftId) -> List<ShiftId> {
+  List.filled_by(roster.shifts.size, id => ShiftId(id)).filter(id => {
+    is_kept = person.works.has(id) and not person.offers.has(id)
+    is_one_of_several = person.offers.has(id) and person.offers.size > 1
+    (is_kept or is_one_of_several) and share_time(roster, id, wanted)
+  })
+}

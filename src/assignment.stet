@@ -27,7 +27,7 @@ const sink = 1
 // The places that may be filled or not all drain through this node.
 const optional_places = 2
 
-// The shifts' nodes come next, and then two for each volunteer.
+// The shifts' nodes come next, and then those of each volunteer.
 fn shift_node(shift: ShiftId) -> Int { 3 + shift }
 
 type Network {
@@ -66,6 +66,19 @@ fn Network.add_places(edit self, node: Int, shift: Shift, offered: Int, all_offe
 type Choice { shift: ShiftId, edge: Size }
 type Choices { keep: List<Choice>, join: List<Choice> }
 
+fn Network.add_choices(edit self, node: Int, shifts: [ShiftId]) -> List<Choice> {
+  shifts.map(shift => Choice { shift, edge: @add_edge(node, shift_node(shift), 1) })
+}
+
+// Several alternatives are all reached through one edge, which has room for just one of them.
+fn Network.add_alternatives(edit self, node: Int, shifts: [ShiftId]) -> List<Choice> {
+  if shifts.size == 1 { return @add_choices(node, shifts) }
+
+  group = @add_node()
+  @add_edge(node, group, 1)
+  @add_choices(group, shifts)
+}
+
 fn Network.add_volunteer(
   edit self,
   volunteer: Volunteer,
@@ -80,13 +93,9 @@ fn Network.add_volunteer(
   @add_edge(node, keeping, max(volunteer.offers.size - 1, 0), kept_shift_cost)
   @add_edge(node, keeping, 1, kept_shift_cost + unmoved_cost)
 
-  open = replacements.open_shifts(roster, volunteer)
   Choices {
-    keep: volunteer.offers.map(shift => Choice {
-      shift,
-      edge: @add_edge(keeping, shift_node(shift), 1),
-    }),
-    join: open.map(shift => Choice { shift, edge: @add_edge(node, shift_node(shift), 1) }),
+    keep: @add_choices(keeping, volunteer.offers),
+    join: replacements.grouped(roster, volunteer).flat_map(group => @add_alternatives(node, group)),
   }
 }
 

@@ -95,9 +95,9 @@ fn best_score(roster: Roster, offers: [(VolunteerId, ShiftId)], edit moves: List
   person = roster.volunteers[volunteer]
   var best = best_score(roster, offers[1..], edit moves)
   for to in person.accepts {
-    if roster.shifts[to].needs.any(skill => not person.skills.has(skill)) { continue }
-    if moves.any(move => move.volunteer == volunteer and move.to == to) { continue }
-    if not overlaps.clashes(roster, person, to).is_empty() { continue }
+    if not overlaps.may_take(roster, person, to) { continue }
+    alternatives = overlaps.alternatives(roster, person, to)
+    if moves.any(move => move.volunteer == volunteer and alternatives.has(move.to)) { continue }
     moves.push(Move { volunteer, from, to })
     other = best_score(roster, offers[1..], edit moves)
     if other > best { best = other }

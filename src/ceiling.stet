@@ -6,7 +6,7 @@
 // ceiling. With the right prices, the best plan reaches it. (This is linear programming duality.)
 import ./assignment { Move }
 import ./replacements
-import ./roster { Roster, ShiftId, VolunteerId }
+import ./roster { Roster, ShiftId, Volunteer, VolunteerId }
 import ./safety
 
 part proofs/ceiling
@@ -30,10 +30,23 @@ pub spec fn is_no_better(roster: Roster, other: [Move], moves: [Move]) -> Bool {
 
 spec fn price(prices: Prices, shift: Int) -> Int { prices.places.get(shift) else 0 }
 
+// Ties go to the earlier shift.
+spec fn is_cheaper(prices: Prices, a: Int, b: Int) -> Bool {
+  price(prices, a) < price(prices, b) or (price(prices, a) == price(prices, b) and a < b)
+}
+
+// A volunteer can only take one of several alternatives, so alone they'd take the cheapest.
+spec fn is_best_buy(roster: Roster, prices: Prices, volunteer: Volunteer, shift: Int) -> Bool {
+  replacements.is_open(roster, volunteer, shift) and not any other in volunteer.accepts {
+    replacements.are_alternatives(roster, volunteer, shift, other)
+      and is_cheaper(prices, other, shift)
+  }
+}
+
 spec fn volunteer_ceiling(roster: Roster, prices: Prices, id: Int) -> Int {
   volunteer = roster.volunteers.get(id) else return 0
   advance = prices.advances.get(id) else return 0
-  joinable = volunteer.accepts.filter(shift => replacements.is_open(roster, volunteer, shift))
+  joinable = volunteer.accepts.filter(shift => is_best_buy(roster, prices, volunteer, shift))
   max(prices.person + 1 - advance.giving - advance.taking, 0)
     + volunteer.offers.sum(shift => max(advance.giving + price(prices, shift), 0))
     + joinable.sum(shift => max(advance.taking - price(prices, shift), 0))
@@ -88,13 +101,29 @@ fn count_people(roster: Roster, moves: [Move]) -> Int {
   count
 }
 
+fn best_buys(roster: Roster, prices: Prices, volunteer: Volunteer) -> List<ShiftId> {
+  claim result == volunteer.accepts.filter(shift => is_best_buy(roster, prices, volunteer, shift))
+
+  open = replacements.of(roster, volunteer)
+  var best = List<ShiftId>()
+  for one in open {
+    cost = (prices.places[one.shift], one.shift)
+    is_undercut = open.any(
+      other => other.group == one.group and (prices.places[other.shift], other.shift) < cost
+    )
+    if not is_undercut { best.push(one.shift) }
+  }
+
+  best
+}
+
 fn best_profit(roster: Roster, prices: Prices, id: VolunteerId) -> Int {
   require id < roster.volunteers.size, id < prices.advances.size
   claim result == volunteer_ceiling(roster, prices, id)
 
   volunteer = roster.volunteers[id]
   advance = prices.advances[id]
-  joinable = replacements.open_shifts(roster, volunteer)
+  joinable = best_buys(roster, prices, volunteer)
   max(prices.person + 1 - advance.giving - advance.taking, 0)
     + volunteer.offers.sum(shift => max(advance.giving + prices.places[shift], 0))
     + joinable.sum(shift => max(advance.taking - prices.places[shift], 0))

@@ -1,6 +1,7 @@
 // What people should be told about times and unmet requests, worked out without src/unmet.stet,
 // src/wording.stet or Period.text.
 import time
+import ./assignment { Move }
 import ./overlaps
 import ./plan { Plan }
 import ./roster { Shift, Volunteer }
@@ -14,13 +15,20 @@ pub fn time_of(shift: Shift) -> Text? {
 
 pub data Entry { heading: Text, reasons: List<Text> }
 
-fn reason(plan: Plan, person: Volunteer, wanted: Int, kept: Str) -> Text {
+fn reason(plan: Plan, person: Volunteer, own: [Move], wanted: Int, kept: Str) -> Text {
   shift = plan.roster.shifts[wanted]
   missing = shift.needs.filter(skill => not person.skills.has(skill))
   if not missing.is_empty() { return "{shift.name} needs {missing.join(" and ")}." }
 
   if overlaps.clashes(plan.roster, person, wanted).first() is some(present) {
     return "{shift.name} overlaps {plan.roster.shifts[present].name}."
+  }
+
+  alternatives = overlaps.alternatives(plan.roster, person, wanted)
+  if own.first_where(move => alternatives.has(move.to)) is some(move) {
+    is_direct = overlaps.share_time(plan.roster, wanted, move.to)
+    relation = if is_direct { "overlaps" } else { "is an alternative to" }
+    return "{shift.name} {relation} {plan.roster.shifts[move.to].name}."
   }
 
   gain = plan.moves().sum(move => Int(move.to == wanted) - Int(move.from == wanted))
@@ -37,7 +45,7 @@ pub fn unmet_entries(plan: Plan) -> List<Entry> {
 
     kept = left_over.map(shift => plan.roster.shifts[shift].name).join(" and ")
     missed = person.accepts.filter(shift => not own.any(move => move.to == shift))
-    var reasons = missed.map(wanted => reason(plan, person, wanted, kept))
+    var reasons = missed.map(wanted => reason(plan, person, own, wanted, kept))
     if missed.is_empty() {
       reasons.push("No {if own.is_empty() { "" } else { "other " }}replacement was listed.")
     }

@@ -394,6 +394,127 @@ test "with two offers, a replacement may not overlap even the one that's traded"
   })
 }
 
+test "someone with two offers gets just one of two shifts that overlap" with scenarios {
+  input = """
+    shift: Mon desk
+      when: 2027-03-08 09:00-12:00
+      places: 2
+
+    shift: Tue sorting
+      when: 2027-03-09 09:00-12:30
+      places: 4
+
+    shift: Tue van
+      when: 2027-03-09 08:00-13:30
+      places: 2
+      vacant: 1
+
+    shift: Wed desk
+      when: 2027-03-10 09:00-12:00
+      places: 2
+      minimum: 1
+
+    volunteer: Ann
+      offers: Mon desk, Wed desk
+      accepts: Tue van, Tue sorting
+
+    volunteer: Ben
+      offers: Tue sorting
+      accepts: Mon desk
+    """
+  stdout = """
+    Shift swaps
+    2 of 2 volunteers can move, in 1 ring.
+
+    Ring 1
+      Ann gives up Mon desk and takes Ben's place on Tue sorting (Tue 9 Mar, 09:00-12:30).
+      Ben gives up Tue sorting and takes Ann's place on Mon desk (Mon 8 Mar, 09:00-12:00).
+
+    Unmet requests
+      Ann keeps Wed desk.
+        Tue van overlaps Tue sorting.
+
+    """
+  with_tool(() => {
+    expect run_command("--text", input: input) == CommandResult { stdout }
+  })
+}
+
+const busy_saturday = """
+  shift: Mon desk
+    when: 2027-03-08 09:00-12:00
+    places: 2
+
+  shift: Wed desk
+    when: 2027-03-10 09:00-12:00
+    places: 2
+    minimum: 1
+
+  shift: Sat sorting
+    when: 2027-03-13 09:00-12:00
+    places: 4
+
+  shift: Sat van
+    when: 2027-03-13 11:00-14:00
+    places: 2
+    needs: driving
+
+  shift: Sat pantry
+    when: 2027-03-13 13:00-16:00
+    places: 4
+    vacant: 1
+
+  volunteer: Ann
+    skills: driving
+    offers: Mon desk, Wed desk
+    accepts: Sat sorting, Sat van, Sat pantry
+
+  volunteer: Ben
+    offers: Sat sorting
+    accepts: Mon desk
+  """
+
+test "shifts that overlap through another are alternatives" with scenarios {
+  input = busy_saturday
+  stdout = """
+    Shift swaps
+    2 of 2 volunteers can move, in 1 ring.
+
+    Ring 1
+      Ann gives up Mon desk and takes Ben's place on Sat sorting (Sat 13 Mar, 09:00-12:00).
+      Ben gives up Sat sorting and takes Ann's place on Mon desk (Mon 8 Mar, 09:00-12:00).
+
+    Unmet requests
+      Ann keeps Wed desk.
+        Sat van overlaps Sat sorting.
+        Sat pantry is an alternative to Sat sorting.
+
+    """
+  with_tool(() => {
+    expect run_command("--text", input: input) == CommandResult { stdout }
+  })
+}
+
+test "a shift that someone isn't qualified for doesn't link two others" with scenarios {
+  input = busy_saturday.replace("  skills: driving\n", "")
+  stdout = """
+    Shift swaps
+    2 of 2 volunteers can move, in 1 ring and 1 chain.
+
+    Ring 1
+      Ann gives up Mon desk and takes Ben's place on Sat sorting (Sat 13 Mar, 09:00-12:00).
+      Ben gives up Sat sorting and takes Ann's place on Mon desk (Mon 8 Mar, 09:00-12:00).
+
+    Chain 2
+      Ann gives up Wed desk and takes a vacant place on Sat pantry (Sat 13 Mar, 13:00-16:00).
+      A place on Wed desk is left empty.
+
+    """
+  with_tool(() => {
+    expect run_command("--text", input: input) == CommandResult { stdout }
+  })
+}
+
 test "a file that can't be used has its own exit code" with scenarios {
   with_tool(() => {
     expect run_command("x")

@@ -15,3 +15,21 @@ pub fn clashes(roster: Roster, person: Volunteer, wanted: ShiftId) -> List<Shift
     (is_kept or is_one_of_several) and share_time(roster, id, wanted)
   })
 }
+
+pub fn may_take(roster: Roster, person: Volunteer, wanted: ShiftId) -> Bool {
+  roster.shifts[wanted].needs.all(skill => person.skills.has(skill))
+    and clashes(roster, person, wanted).is_empty()
+}
+
+// The wanted shift, and each remaining replacement that overlaps it, directly or through others.
+pub fn alternatives(roster: Roster, person: Volunteer, wanted: ShiftId) -> List<ShiftId> {
+  remaining = person.accepts.filter(id => may_take(roster, person, id))
+  var found: List<ShiftId> = [wanted]
+  while remaining.first_where(
+    id => not found.has(id) and found.any(known => share_time(roster, known, id))
+  ) is some(next) {
+    found.push(next)
+  }
+
+  found
+}

@@ -36,8 +36,16 @@ fn Changes.add_volunteer(edit self, roster: Roster, id: VolunteerId, own: [Move]
     @add_step(shift_node(shift), giving, own.any(move => move.from == shift))
   }
 
-  for shift in replacements.open_shifts(roster, volunteer) {
-    @add_step(taking, shift_node(shift), own.any(move => move.to == shift))
+  // Someone who has one of several alternatives can only take another in its place.
+  for group in replacements.grouped(roster, volunteer) {
+    received = own.first_where(move => group.has(move.to))?.to
+    for shift in group {
+      if received is some(other) and other != shift {
+        @add(shift_node(other), shift_node(shift))
+      } else {
+        @add_step(taking, shift_node(shift), received == shift)
+      }
+    }
   }
 
   // One trade more, and one trade fewer.

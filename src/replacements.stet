@@ -19,12 +19,33 @@ pub spec fn is_ruled_out(roster: Roster, person: Volunteer, wanted: Int) -> Bool
   any present in person.works + person.offers { rules_out(roster, person, present, wanted) }
 }
 
+pub spec fn is_first_clash(roster: Roster, person: Volunteer, present: Int, wanted: Int) -> Bool {
+  rules_out(roster, person, present, wanted)
+    and every earlier in 0..present { not rules_out(roster, person, earlier, wanted) }
+}
+
 // The person accepted the shift, is qualified for it, and has no shift that rules it out.
 pub spec fn is_open(roster: Roster, person: Volunteer, shift: Int) -> Bool {
   0 <= shift < roster.shifts.size
     and person.accepts.has(shift)
     and (every skill in roster.shifts[shift].needs { person.skills.has(skill) })
     and not is_ruled_out(roster, person, shift)
+}
+
+// Each shift is open to the person, and overlaps the next.
+spec fn is_route(roster: Roster, person: Volunteer, route: [Int]) -> Bool {
+  (every shift in route { is_open(roster, person, shift) })
+    and every i in 1..route.size { overlap(roster, route[i - 1], route[i]) }
+}
+
+// Two open shifts are the same, or overlap directly or through others.
+pub spec fn are_alternatives(roster: Roster, person: Volunteer, a: Int, b: Int) -> Bool {
+  any route: [Int] {
+    route.size > 0
+      and route[0] == a
+      and route[route.size - 1] == b
+      and is_route(roster, person, route)
+  }
 }
 
 pub fn check_overlap(roster: Roster, a: ShiftId, b: ShiftId) -> Bool {
@@ -38,10 +59,7 @@ pub fn check_overlap(roster: Roster, a: ShiftId, b: ShiftId) -> Bool {
 // Of the person's shifts that rule out the wanted one, returns the first in the file.
 pub fn first_clash(roster: Roster, person: Volunteer, wanted: ShiftId) -> ShiftId? {
   claim (result is not none) == is_ruled_out(roster, person, wanted)
-  claim if result is some(first) {
-    rules_out(roster, person, first, wanted)
-      and every earlier in 0..first { not rules_out(roster, person, earlier, wanted) }
-  }
+  claim if result is some(first) { is_first_clash(roster, person, first, wanted) }
 
   if roster.shifts[wanted].when is none { return none }
 
@@ -55,7 +73,7 @@ pub fn first_clash(roster: Roster, person: Volunteer, wanted: ShiftId) -> ShiftI
   may_keep.filter(shift => check_overlap(roster, shift, wanted)).min()
 }
 
-pub fn open_shifts(roster: Roster, person: Volunteer) -> List<ShiftId> {
+fn open_shifts(roster: Roster, person: Volunteer) -> List<ShiftId> {
   claim result == person.accepts.filter(shift => is_open(roster, person, shift))
 
   var open = List<ShiftId>()
@@ -66,4 +84,34 @@ pub fn open_shifts(roster: Roster, person: Volunteer) -> List<ShiftId> {
   }
 
   open
+}
+
+// An open shift. The person gets one at most of those that have the same group.
+pub data Replacement { shift: ShiftId, group: Int }
+
+// A new group begins wherever an open shift starts while no other is under way. So a shift's group
+// is the number that have begun by its start. One with no time has a negative group to itself.
+pub fn of(roster: Roster, person: Volunteer) -> List<Replacement> {
+  claim result.map(each => each.shift) == person.accepts.filter(id => is_open(roster, person, id))
+  claim every a in result {
+    every b in result {
+      (a.group == b.group) == are_alternatives(roster, person, a.shift, b.shift)
+    }
+  }
+
+  open = open_shifts(roster, person)
+  periods = open.filter_map(shift => roster.shifts[shift].when)
+  openers = periods.filter(one => not periods.any(other => other.start < one.start < other.end))
+  open.map(shift => Replacement {
+    shift,
+    group: match roster.shifts[shift].when {
+      some(when) => openers.count(opener => opener.start <= when.start)
+      none => -1 - shift
+    },
+  })
+}
+
+// The open shifts, with each set of alternatives together.
+pub fn grouped(roster: Roster, person: Volunteer) -> List<List<ShiftId>> {
+  of(roster, person).group_by(each => each.group).map((_, group) => group.map(each => each.shift))
 }

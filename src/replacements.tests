@@ -1,4 +1,5 @@
-import ./samples { request, timed_shift }
+import ./overlaps
+import ./samples { random_roster, request, timed_shift, with_clashes }
 
 fn roster_of(hours: [Str]) -> Roster {
   Roster { shifts: hours.map(span => timed_shift("2027-03-09 {span}")), volunteers: [] }
@@ -35,4 +36,23 @@ test "the clash that's named is the first in the file, and not in the person's l
   ann = request("Ann", [2, 0], [3])
   expect first_clash(roster, Volunteer { ..ann, works: [1] }, 3) == 0
   expect first_clash(roster, Volunteer { ..ann, works: [2, 1, 0], offers: [0] }, 3) == 1
+}
+
+test "a long shift makes alternatives of all that it spans, unless it's ruled out itself" {
+  roster = roster_of(["12:00-13:00", "9:00-10:00", "8:00-15:00", "15:00-16:00", "7:00-8:30"])
+  ann = request("Ann", [4], [0, 1, 3, 2])
+  expect grouped(roster, ann) == [[0, 1, 2], [3]]
+  expect grouped(roster, Volunteer { ..ann, works: [4], offers: [] }) == [[0], [1], [3]]
+}
+
+test "the groups are those that a plain search finds" {
+  seed = each(0..300)
+  untimed = random_roster(seed, most_shifts: 25, most_volunteers: 10, most_offers: 3, leeway: 5)
+  roster = with_clashes(untimed, seed, days: 1 + seed % 5)
+  for person in roster.volunteers {
+    remaining = person.accepts.filter(id => overlaps.may_take(roster, person, id))
+    searched = remaining.map(id => overlaps.alternatives(roster, person, id).sorted())
+    expect grouped(roster, person).map(group => group.sorted()).sorted()
+      == Set.of(searched).keys().sorted()
+  }
 }

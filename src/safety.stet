@@ -2,7 +2,7 @@
 // solver only proposes, so nothing here depends on how it works.
 import ./assignment { Move }
 import ./replacements
-import ./roster { Roster, Shift, ShiftId }
+import ./roster { Roster, Shift, ShiftId, VolunteerId }
 import ./swaps { Swap }
 
 // The mover offered the old shift, and accepted and is qualified for the new one, which none of
@@ -25,6 +25,18 @@ pub spec fn is_one_for_one(moves: [Move]) -> Bool {
     every j in 0..i {
       if moves[i].volunteer == moves[j].volunteer {
         moves[i].from != moves[j].from and moves[i].to != moves[j].to
+      }
+    }
+  }
+}
+
+// Nobody receives two shifts that are alternatives.
+pub spec fn is_one_of_each(roster: Roster, moves: [Move]) -> Bool {
+  every i in 0..moves.size {
+    every j in 0..i {
+      if moves[i].volunteer == moves[j].volunteer
+          and roster.volunteers.get(moves[i].volunteer) is some(person) {
+        not replacements.are_alternatives(roster, person, moves[i].to, moves[j].to)
       }
     }
   }
@@ -54,6 +66,7 @@ pub spec fn are_sound(roster: Roster, swaps: [Swap]) -> Bool {
   moves = swaps.flat_map(swap => swap.moves)
   (every move in moves { is_agreed(roster, move) })
     and is_one_for_one(moves)
+    and is_one_of_each(roster, moves)
     and (every swap in swaps { is_linked(swap.moves) })
     and every id, shift in roster.shifts { has_room_for(shift, id, swaps) }
 }
@@ -80,6 +93,23 @@ fn check_one_for_one(moves: [Move]) -> Bool {
       is_repeat = earlier.from == move.from or earlier.to == move.to
       if earlier.volunteer == move.volunteer and is_repeat { return false }
     }
+  }
+
+  true
+}
+
+fn check_one_of_each(roster: Roster, moves: [Move]) -> Bool {
+  proved require every move in moves { is_agreed(roster, move) }
+  claim result == is_one_of_each(roster, moves)
+
+  open = roster.volunteers.map(person => replacements.of(roster, person))
+  var received = Set<(VolunteerId, Int)>()
+  for move in moves {
+    taken = open[move.volunteer].first_where(each => each.shift == move.to) else {
+      panic("an agreed move is to an open shift")
+    }
+
+    if not received.add((move.volunteer, taken.group)) { return false }
   }
 
   true
@@ -113,6 +143,7 @@ pub fn check(roster: Roster, swaps: [Swap]) -> Bool {
   moves = swaps.flat_map(swap => swap.moves)
   moves.all(move => check_agreed(roster, move))
     and check_one_for_one(moves)
+    and check_one_of_each(roster, moves)
     and swaps.all(swap => check_linked(swap.moves))
 }
 
@@ -144,6 +175,7 @@ pub proof fn staffing_holds(roster: Roster, swaps: [Swap], called_off: [Swap], i
 pub spec fn keeps_rules(roster: Roster, moves: [Move]) -> Bool {
   (every move in moves { is_agreed(roster, move) })
     and is_one_for_one(moves)
+    and is_one_of_each(roster, moves)
     and every id, shift in roster.shifts { may_end_with(shift, shift.staffed + gain(moves, id)) }
 }
 

@@ -75,3 +75,9 @@ test "nobody takes a shift that overlaps one that they may keep" {
     2,
   ])
 }
+
+test "nobody takes two shifts that overlap, directly or through another that they could take" {
+  expect not passes_with_times(request("Ann", [0, 1], [3, 4]), [3, 4])
+  expect not passes_with_times(request("Ann", [0, 1], [3, 4, 5]), each([3, 5], [5, 3]))
+  expect passes_with_times(request("Ann", [0, 1], [3, 5]), [3, 5])
+}

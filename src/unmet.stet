@@ -2,7 +2,7 @@
 import ./assignment { Move }
 import ./ceiling
 import ./plan { Plan }
-import ./replacements
+import ./replacements { Replacement }
 import ./roster { Roster, ShiftId, Volunteer, VolunteerId }
 import ./safety
 
@@ -10,7 +10,8 @@ part proofs/unmet
 
 pub type Obstacle =
   | lacks_skills(List<Text>)
-  | overlaps(ShiftId)
+  | overlaps(ShiftId)        // It rules out the wanted shift, or was received.
+  | alternative_to(ShiftId)  // It was received, and only overlaps through other replacements.
   | full
   | cannot_be_spared  // The wanted shift has room, but the volunteer's own is at its minimum.
 
@@ -20,11 +21,28 @@ pub data Refusal { wanted: ShiftId, obstacle: Obstacle }
 // accepted and didn't receive.
 pub data Unmet { volunteer: VolunteerId, kept: List<ShiftId>, refusals: List<Refusal> }
 
-fn obstacle(roster: Roster, volunteer: Volunteer, id: ShiftId, headcount: Int) -> Obstacle {
+// The shift that one of the volunteer's moves takes, and that's an alternative to the wanted one.
+fn received_instead(open: [Replacement], own: [Move], wanted: ShiftId) -> ShiftId? {
+  group = try open.first_where(each => each.shift == wanted)?.group
+  open.first_where(each => each.group == group and own.any(move => move.to == each.shift))?.shift
+}
+
+fn obstacle(
+  roster: Roster,
+  volunteer: Volunteer,
+  id: ShiftId,
+  instead: ShiftId?,
+  headcount: Int,
+) -> Obstacle {
   wanted = roster.shifts[id]
   missing = wanted.needs.filter(skill => not volunteer.skills.has(skill))
   if not missing.is_empty() { return :lacks_skills(missing) }
   if replacements.first_clash(roster, volunteer, id) is some(present) { return :overlaps(present) }
+  if instead is some(received) {
+    is_direct = replacements.check_overlap(roster, id, received)
+    return if is_direct { :overlaps(received) } else { :alternative_to(received) }
+  }
+
   if headcount == wanted.places { return :full }
 
   // Nothing else can be in the way, or the best plan would have made this move too.
@@ -57,7 +75,38 @@ spec fn headcount(roster: Roster, moves: [Move], shift: Int) -> Int {
   (roster.shifts.get(shift)?.staffed else 0) + safety.gain(moves, shift)
 }
 
-// The obstacle is really there once all the moves are made, and it's the first that applies.
+// The volunteer received `other`, which is an alternative to the wanted shift.
+spec fn is_instead(roster: Roster, moves: [Move], volunteer: Int, wanted: Int, other: Int) -> Bool {
+  person = roster.volunteers.get(volunteer) else return false
+  is_received(moves, volunteer, other)
+    and replacements.are_alternatives(roster, person, wanted, other)
+}
+
+// The obstacle is really there once all the moves are made, and it's the first that applies. This
+// says all of that, except that the shifts which the volunteer keeps can't spare them.
+spec fn applies(roster: Roster, moves: [Move], volunteer: Int, refusal: Refusal) -> Bool {
+  id = refusal.wanted
+  person = roster.volunteers.get(volunteer) else return false
+  wanted = roster.shifts.get(id) else return false
+  missing = wanted.needs.filter(skill => not person.skills.has(skill))
+  is_free = replacements.is_open(roster, person, id)
+    and not any move in moves { is_instead(roster, moves, volunteer, id, move.to) }
+  match refusal.obstacle {
+    :lacks_skills(skills) => skills.size > 0 and skills == missing
+    :overlaps(other) => missing.size == 0
+      and replacements.overlap(roster, id, other)
+      and if replacements.is_ruled_out(roster, person, id) {
+        replacements.is_first_clash(roster, person, other, id)
+      } else {
+        is_instead(roster, moves, volunteer, id, other)
+      }
+    :alternative_to(other) => is_instead(roster, moves, volunteer, id, other)
+      and not replacements.overlap(roster, id, other)
+    :full => is_free and headcount(roster, moves, id) == wanted.places
+    :cannot_be_spared => is_free and headcount(roster, moves, id) < wanted.places
+  }
+}
+
 spec fn is_true(
   roster: Roster,
   moves: [Move],
@@ -65,50 +114,44 @@ spec fn is_true(
   kept: [ShiftId],
   refusal: Refusal,
 ) -> Bool {
-  person = roster.volunteers.get(volunteer) else return false
-  wanted = roster.shifts.get(refusal.wanted) else return false
-  missing = wanted.needs.filter(skill => not person.skills.has(skill))
-  is_open = replacements.is_open(roster, person, refusal.wanted)
-  match refusal.obstacle {
-    :lacks_skills(skills) => skills.size > 0 and skills == missing
-    :overlaps(other) => missing.size == 0
-      and replacements.rules_out(roster, person, other, refusal.wanted)
-      and every earlier in 0..other {
-        not replacements.rules_out(roster, person, earlier, refusal.wanted)
-      }
-    :full => is_open and headcount(roster, moves, refusal.wanted) == wanted.places
-    :cannot_be_spared => is_open
-      and headcount(roster, moves, refusal.wanted) < wanted.places
-      and every id in kept {
+  applies(roster, moves, volunteer, refusal)
+    and if refusal.obstacle is :cannot_be_spared {
+      every id in kept {
         id < roster.shifts.size and headcount(roster, moves, id) <= roster.shifts[id].minimum
       }
-  }
+    }
 }
 
 fn request_of(roster: Roster, id: VolunteerId, moves: [Move], headcounts: [Int]) -> Unmet {
   require id < roster.volunteers.size
-  claim result.volunteer == id
-  claim is_complete(roster, moves, result)
-  claim every refusal in result.refusals {
-    refusal.wanted < roster.shifts.size
-      and refusal.wanted < headcounts.size
-      and refusal.obstacle
-        == obstacle(roster, roster.volunteers[id], refusal.wanted, headcounts[refusal.wanted])
+  proved require headcounts.size == roster.shifts.size
+  proved require every at, shift in roster.shifts {
+    headcounts[at] == headcount(roster, moves, at) and headcounts[at] <= shift.places
   }
 
+  claim result.volunteer == id
+  claim is_complete(roster, moves, result)
+  claim every refusal in result.refusals { applies(roster, moves, id, refusal) }
   claim every shift in roster.volunteers[id].offers {
     result.kept.has(shift) != is_traded(moves, id, shift)
   }
 
   volunteer = roster.volunteers[id]
   own = moves.filter(move => move.volunteer == id)
+  open = replacements.of(roster, volunteer)
   missed = volunteer.accepts.filter(shift => not own.any(move => move.to == shift))
   Unmet {
     volunteer: id,
     kept: volunteer.offers.filter(shift => not own.any(move => move.from == shift)),
     refusals: missed.map(wanted => Refusal {
       wanted,
-      obstacle: obstacle(roster, volunteer, wanted, headcounts[wanted]),
+      obstacle: obstacle(
+        roster,
+        volunteer,
+        wanted,
+        received_instead(open, own, wanted),
+        headcounts[wanted],
+      ),
     }),
   }
 }
@@ -152,7 +195,7 @@ pub fn requests(plan: Plan) -> List<Unmet> {
     prove every refusal in request.refusals {
       is_true(plan.roster, moves, id, request.kept, refusal)
     } by {
-      reason_is_true(plan, request, refusal, headcounts[refusal.wanted])
+      reason_is_true(plan, request, refusal)
     }
 
     if not request.kept.is_empty() { found.push(request) }

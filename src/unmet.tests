@@ -63,6 +63,9 @@ test "no reason is left out, and each is true once the swaps are made" {
           :lacks_skills(skills) =>
             skills.size > 0 and skills == wanted.needs.filter(s => not person.skills.has(s))
           :overlaps(other) => overlaps.clashes(roster, person, refusal.wanted).first() == other
+            or (received.has(other) and overlaps.share_time(roster, refusal.wanted, other))
+          :alternative_to(other) =>
+            received.has(other) and overlaps.alternatives(roster, person, refusal.wanted).has(other)
           :full => after[refusal.wanted] == wanted.places
           :cannot_be_spared => after[refusal.wanted] < wanted.places
             and unmet.kept.all(id => after[id] <= roster.shifts[id].minimum)

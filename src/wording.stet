@@ -46,6 +46,7 @@ fn explain(roster: Roster, obstacle: Obstacle, kept: Str) -> Text {
   match obstacle {
     :lacks_skills(skills) => "needs {skills.join(" and ")}"
     :overlaps(other) => "overlaps {roster.shifts[other].name}"
+    :alternative_to(other) => "is an alternative to {roster.shifts[other].name}"
     :full => "is full"
     :cannot_be_spared => "has room, but {kept} can't spare anyone"
   }

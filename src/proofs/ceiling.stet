@@ -122,7 +122,7 @@ proof fn profit_is_bounded(roster: Roster, prices: Prices, own: [Move], id: Int)
 
   spec volunteer = roster.volunteers[id]
   spec advance = prices.advances[id]
-  spec joinable = volunteer.accepts.filter(shift => replacements.is_open(roster, volunteer, shift))
+  spec joinable = volunteer.accepts.filter(shift => is_best_buy(roster, prices, volunteer, shift))
   picks_are_bounded(
     own,
     move => move.from,

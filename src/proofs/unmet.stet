@@ -2,18 +2,13 @@
 // added to the plan, and no plan is better.
 part of unmet
 
-proof fn reason_is_true(plan: Plan, request: Unmet, refusal: Refusal, people: Int) {
+proof fn reason_is_true(plan: Plan, request: Unmet, refusal: Refusal) {
   require is_complete(plan.roster, plan.moves(), request), request.refusals.has(refusal)
-  require refusal.wanted < plan.roster.shifts.size, request.volunteer < plan.roster.volunteers.size
-  require people == headcount(plan.roster, plan.moves(), refusal.wanted)
-  require Int.min_value() <= people <= Int.max_value()
-  require refusal.obstacle
-    == obstacle(plan.roster, plan.roster.volunteers[request.volunteer], refusal.wanted, people)
+  require applies(plan.roster, plan.moves(), request.volunteer, refusal)
   claim is_true(plan.roster, plan.moves(), request.volunteer, request.kept, refusal)
 
   spec roster = plan.roster
   prove request.refusals.map(each => each.wanted).has(refusal.wanted)
-  prove safety.may_end_with(roster.shifts[refusal.wanted], people)
   if refusal.obstacle is :cannot_be_spared {
     prove every from in request.kept {
       from < roster.shifts.size
@@ -28,6 +23,10 @@ proof fn no_move_is_left(best: Plan, move: Move) {
   require safety.is_agreed(best.roster, move)
   require not is_traded(best.moves(), move.volunteer, move.from)
   require not is_received(best.moves(), move.volunteer, move.to)
+  require not any other in best.moves() {
+    is_instead(best.roster, best.moves(), move.volunteer, move.to, other.to)
+  }
+
   require headcount(best.roster, best.moves(), move.to) < best.roster.shifts[move.to].places
   claim headcount(best.roster, best.moves(), move.from) <= best.roster.shifts[move.from].minimum
 

@@ -27,8 +27,8 @@ table Hue | strong: Str | pale: Str {
 
 type Role = traded | emptied | vacant
 
-// The box for a place: its shift, its time, which may have no lines, and whose it is.
-type Stop { shift: Paragraph, when: Paragraph, note: Paragraph, role: Role }
+// The box for a place: its shift, its time, and whose it is.
+type Stop { shift: Paragraph, when: Paragraph?, note: Paragraph, role: Role }
 
 pub type Card {
   title: Text,
@@ -61,14 +61,14 @@ fn stops_of(roster: Roster, swap: Swap) -> List<Stop> {
 fn new_stop(roster: Roster, shift: ShiftId, note: Str, role: Role) -> Stop {
   Stop {
     shift: Style.name.wrap(roster.shifts[shift].name, stop_text_width),
-    when: Style.note.wrap(roster.shifts[shift].when?.text() else "", stop_text_width),
+    when: roster.shifts[shift].when.map(when => Style.note.wrap(when.text(), stop_text_width)),
     note: Style.note.wrap(note, stop_text_width),
     role,
   }
 }
 
-fn Stop.text_width(self) -> Int { max(@shift.width, max(@when.width, @note.width)) }
-fn Stop.text_height(self) -> Int { @shift.height() + @when.height() + @note.height() }
+fn Stop.text_width(self) -> Int { max(@shift.width, max(@when?.width else 0, @note.width)) }
+fn Stop.text_height(self) -> Int { @shift.height() + (@when?.height() else 0) + @note.height() }
 
 // The size that holds any of the stops.
 fn stop_size(stops: [Stop]) -> Extent {
@@ -114,13 +114,16 @@ fn Stop.draw(self, rect: Rect, hue: Hue) -> Html {
   }
 
   x = rect.x + rect.width / 2
-  top = rect.y + (rect.height - @text_height()) / 2
-  Html.join([
-    svg.box(rect, 8, paint),
-    svg.text(@shift, x, top, svg.ink, :middle),
-    svg.text(@when, x, top + @shift.height(), svg.ink, :middle),
-    svg.text(@note, x, top + @shift.height() + @when.height(), svg.faint_ink, :middle),
-  ])
+  var top = rect.y + (rect.height - @text_height()) / 2
+  var parts: List<Html> = [svg.box(rect, 8, paint), svg.text(@shift, x, top, svg.ink, :middle)]
+  top += @shift.height()
+  if @when is some(when) {
+    parts.push(svg.text(when, x, top, svg.ink, :middle))
+    top += when.height()
+  }
+
+  parts.push(svg.text(@note, x, top, svg.faint_ink, :middle))
+  Html.join(parts)
 }
 
 fn Card.draw_diagram(self) -> List<Html> {

@@ -47,6 +47,7 @@ test "a time is one line of its box, whatever the date" {
     var shift = tight_shift("Van")
     shift.when = period.parse("{date} 08:05-23:40")
     stop = new_stop(Roster { shifts: [shift], volunteers: [] }, 0, "a vacant place", :vacant)
-    expect stop.when.lines.size == 1 and stop.when.lines[0] == expected.time_of(shift)
+    expect stop.when is some(when) and when.lines.size == 1
+    expect stop.when?.lines.first() == expected.time_of(shift)
   }
 }

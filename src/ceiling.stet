@@ -108,9 +108,10 @@ fn best_buys(roster: Roster, prices: Prices, volunteer: Volunteer) -> List<Shift
   var best = List<ShiftId>()
   for one in open {
     cost = (prices.places[one.shift], one.shift)
-    is_undercut = open.any(
-      other => other.group == one.group and (prices.places[other.shift], other.shift) < cost
-    )
+    is_undercut = roster.shifts[one.shift].when is not none
+      and open.any(
+        other => other.group == one.group and (prices.places[other.shift], other.shift) < cost
+      )
     if not is_undercut { best.push(one.shift) }
   }
 

@@ -22,7 +22,8 @@ pub data Refusal { wanted: ShiftId, obstacle: Obstacle }
 pub data Unmet { volunteer: VolunteerId, kept: List<ShiftId>, refusals: List<Refusal> }
 
 // The shift that one of the volunteer's moves takes, and that's an alternative to the wanted one.
-fn received_instead(open: [Replacement], own: [Move], wanted: ShiftId) -> ShiftId? {
+fn received_instead(roster: Roster, open: [Replacement], own: [Move], wanted: ShiftId) -> ShiftId? {
+  if roster.shifts[wanted].when is none { return none }
   group = try open.first_where(each => each.shift == wanted)?.group
   open.first_where(each => each.group == group and own.any(move => move.to == each.shift))?.shift
 }
@@ -149,7 +150,7 @@ fn request_of(roster: Roster, id: VolunteerId, moves: [Move], headcounts: [Int])
         roster,
         volunteer,
         wanted,
-        received_instead(open, own, wanted),
+        received_instead(roster, open, own, wanted),
         headcounts[wanted],
       ),
     }),

@@ -106,15 +106,25 @@ fn best_buys(roster: Roster, prices: Prices, volunteer: Volunteer) -> List<Shift
 
   open = replacements.of(roster, volunteer)
   var best = List<ShiftId>()
-  for one in open {
+  for at, one in open {
+    invariant best == open[..at]
+      .map(each => each.shift)
+      .filter(shift => is_best_buy(roster, prices, volunteer, shift))
+
     cost = (prices.places[one.shift], one.shift)
     is_undercut = roster.shifts[one.shift].when is not none
       and open.any(
         other => other.group == one.group and (prices.places[other.shift], other.shift) < cost
       )
+    prove is_undercut != is_best_buy(roster, prices, volunteer, one.shift)
     if not is_undercut { best.push(one.shift) }
   }
 
+  proof filter_narrows(
+    volunteer.accepts,
+    shift => replacements.is_open(roster, volunteer, shift),
+    shift => is_best_buy(roster, prices, volunteer, shift),
+  )
   best
 }
 

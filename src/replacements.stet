@@ -1,6 +1,9 @@
 // Which of the shifts that someone accepts they may be given, so that they're never in two places
 // at once.
+import ./period { Period }
 import ./roster { Roster, ShiftId, Volunteer }
+
+part proofs/replacements
 
 // The two shifts share some time. A shift with no time overlaps nothing.
 pub spec fn overlap(roster: Roster, a: Int, b: Int) -> Bool {
@@ -32,20 +35,22 @@ pub spec fn is_open(roster: Roster, person: Volunteer, shift: Int) -> Bool {
     and not is_ruled_out(roster, person, shift)
 }
 
-// Each shift is open to the person, and overlaps the next.
-spec fn is_route(roster: Roster, person: Volunteer, route: [Int]) -> Bool {
-  (every shift in route { is_open(roster, person, shift) })
-    and every i in 1..route.size { overlap(roster, route[i - 1], route[i]) }
+// Unlike a list that code could hold, this may have any length.
+spec data Route { shifts: List<Int> }
+
+// The route leads from a to b. Each of its shifts is open to the person, and overlaps the next.
+spec fn is_route(roster: Roster, person: Volunteer, route: Route, a: Int, b: Int) -> Bool {
+  shifts = route.shifts
+  shifts.size > 0
+    and shifts[0] == a
+    and shifts[shifts.size - 1] == b
+    and (every shift in shifts { is_open(roster, person, shift) })
+    and every i in 1..shifts.size { overlap(roster, shifts[i - 1], shifts[i]) }
 }
 
 // Two open shifts are the same, or overlap directly or through others.
 pub spec fn are_alternatives(roster: Roster, person: Volunteer, a: Int, b: Int) -> Bool {
-  any route: [Int] {
-    route.size > 0
-      and route[0] == a
-      and route[route.size - 1] == b
-      and is_route(roster, person, route)
-  }
+  any route: Route { is_route(roster, person, route, a, b) }
 }
 
 pub fn check_overlap(roster: Roster, a: ShiftId, b: ShiftId) -> Bool {
@@ -89,19 +94,34 @@ fn open_shifts(roster: Roster, person: Volunteer) -> List<ShiftId> {
 // An open shift. The person gets one at most of those that have the same group.
 pub data Replacement { shift: ShiftId, group: Int }
 
+// These are just the person's open shifts, and their groups are just the sets of alternatives.
+pub spec fn are_grouped(roster: Roster, person: Volunteer, open: [Replacement]) -> Bool {
+  open.map(each => each.shift) == person.accepts.filter(id => is_open(roster, person, id))
+    and every a in open {
+      every b in open {
+        (a.group == b.group) == are_alternatives(roster, person, a.shift, b.shift)
+      }
+    }
+}
+
 // A new group begins wherever an open shift starts while no other is under way. So a shift's group
 // is the number that have begun by its start. One with no time has a negative group to itself.
 pub fn of(roster: Roster, person: Volunteer) -> List<Replacement> {
-  claim result.map(each => each.shift) == person.accepts.filter(id => is_open(roster, person, id))
-  claim every a in result {
-    every b in result {
-      (a.group == b.group) == are_alternatives(roster, person, a.shift, b.shift)
-    }
-  }
+  claim are_grouped(roster, person, result)
 
   open = open_shifts(roster, person)
   periods = open.filter_map(shift => roster.shifts[shift].when)
   openers = periods.filter(one => not periods.any(other => other.start < one.start < other.end))
+  prove are_openers(roster, person, openers)
+  prove every a in open {
+    every b in open {
+      (group(roster, openers, a) == group(roster, openers, b))
+        == are_alternatives(roster, person, a, b)
+    }
+  } by {
+    groups_are_alternatives(roster, person, openers, a, b)
+  }
+
   open.map(shift => Replacement {
     shift,
     group: match roster.shifts[shift].when {
@@ -113,5 +133,7 @@ pub fn of(roster: Roster, person: Volunteer) -> List<Replacement> {
 
 // The open shifts, with each set of alternatives together.
 pub fn grouped(roster: Roster, person: Volunteer) -> List<List<ShiftId>> {
-  of(roster, person).group_by(each => each.group).map((_, group) => group.map(each => each.shift))
+  of(roster, person)
+    .group_by(each => each.group)
+    .map((_, members) => members.map(each => each.shift))
 }

@@ -22,7 +22,23 @@ pub data Refusal { wanted: ShiftId, obstacle: Obstacle }
 pub data Unmet { volunteer: VolunteerId, kept: List<ShiftId>, refusals: List<Refusal> }
 
 // The shift that one of the volunteer's moves takes, and that's an alternative to the wanted one.
-fn received_instead(roster: Roster, open: [Replacement], own: [Move], wanted: ShiftId) -> ShiftId? {
+fn received_instead(
+  roster: Roster,
+  person: Volunteer,
+  open: [Replacement],
+  own: [Move],
+  wanted: ShiftId,
+) -> ShiftId? {
+  proved require replacements.are_grouped(roster, person, open),
+    not own.any(move => move.to == wanted)
+  claim match result {
+    some(other) => own.any(move => move.to == other)
+      and replacements.are_alternatives(roster, person, wanted, other)
+    none => every move in own {
+      not replacements.are_alternatives(roster, person, wanted, move.to)
+    }
+  }
+
   if roster.shifts[wanted].when is none { return none }
   group = try open.first_where(each => each.shift == wanted)?.group
   open.first_where(each => each.group == group and own.any(move => move.to == each.shift))?.shift
@@ -144,15 +160,9 @@ fn request_of(roster: Roster, id: VolunteerId, moves: [Move], headcounts: [Int])
   Unmet {
     volunteer: id,
     kept: volunteer.offers.filter(shift => not own.any(move => move.from == shift)),
-    refusals: missed.map(wanted => Refusal {
-      wanted,
-      obstacle: obstacle(
-        roster,
-        volunteer,
-        wanted,
-        received_instead(roster, open, own, wanted),
-        headcounts[wanted],
-      ),
+    refusals: missed.map(wanted => {
+      instead = received_instead(roster, volunteer, open, own, wanted)
+      Refusal { wanted, obstacle: obstacle(roster, volunteer, wanted, instead, headcounts[wanted]) }
     }),
   }
 }

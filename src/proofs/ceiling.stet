@@ -27,6 +27,7 @@ proof fn score_is_under_ceiling(roster: Roster, prices: Prices, moves: [Move]) {
     profit(prices, moves_of(moves, id)) <= volunteer_ceiling(roster, prices, id)
   } by {
     own_moves_differ(moves, id)
+    own_moves_are_no_alternatives(roster, moves, id)
     profit_is_bounded(roster, prices, moves_of(moves, id), id)
   }
 
@@ -35,6 +36,13 @@ proof fn score_is_under_ceiling(roster: Roster, prices: Prices, moves: [Move]) {
   prove every id in shifts {
     price(prices, id) * safety.gain(moves, id) <= shift_ceiling(roster, prices, id)
   }
+}
+
+proof fn filter_narrows(shifts: [ShiftId], wide: fn(ShiftId) -> Bool, narrow: fn(ShiftId) -> Bool) {
+  require every shift in shifts { wide(shift) or not narrow(shift) }
+  claim shifts.filter(wide).filter(narrow) == shifts.filter(narrow)
+
+  if shifts.size > 0 { filter_narrows(shifts[..shifts.size - 1], wide, narrow) }
 }
 
 // A sum over ids that's 0 for all but one of them.
@@ -94,9 +102,90 @@ proof fn one_more_volunteer(prices: Prices, moves: [Move], id: Int) {
 proof fn own_moves_differ(moves: [Move], id: Int) {
   require safety.is_one_for_one(moves)
   claim moves_of(moves, id).all_distinct(move => move.from)
-  claim moves_of(moves, id).all_distinct(move => move.to)
 
   if moves.size > 0 { own_moves_differ(moves[..moves.size - 1], id) }
+}
+
+spec fn has_no_alternatives(roster: Roster, volunteer: Volunteer, own: [Move]) -> Bool {
+  every i in 0..own.size {
+    every j in 0..i {
+      not replacements.are_alternatives(roster, volunteer, own[i].to, own[j].to)
+    }
+  }
+}
+
+proof fn own_moves_are_no_alternatives(roster: Roster, moves: [Move], id: Int) {
+  require safety.is_one_of_each(roster, moves), 0 <= id < roster.volunteers.size
+  claim has_no_alternatives(roster, roster.volunteers[id], moves_of(moves, id))
+
+  if moves.size > 0 {
+    own_moves_are_no_alternatives(roster, moves[..moves.size - 1], id)
+  }
+}
+
+// The cheapest of a shift and those among the others that are its alternatives.
+spec fn cheapest(
+  roster: Roster,
+  prices: Prices,
+  volunteer: Volunteer,
+  shift: ShiftId,
+  others: [ShiftId],
+) -> ShiftId {
+  claim result == shift or replacements.are_alternatives(roster, volunteer, shift, result)
+  claim price(prices, result) <= price(prices, shift)
+  claim every other in others {
+    if replacements.are_alternatives(roster, volunteer, shift, other) {
+      not is_cheaper(prices, other, result)
+    }
+  }
+
+  last = others.last() else return shift
+  best = cheapest(roster, prices, volunteer, shift, others[..others.size - 1])
+  is_better =
+    replacements.are_alternatives(roster, volunteer, shift, last) and is_cheaper(prices, last, best)
+  if is_better { last } else { best }
+}
+
+spec fn best_buy(roster: Roster, prices: Prices, volunteer: Volunteer, move: Move) -> ShiftId {
+  cheapest(roster, prices, volunteer, move.to, volunteer.accepts)
+}
+
+proof fn has_best_buy(roster: Roster, prices: Prices, volunteer: Volunteer, move: Move) {
+  require replacements.is_open(roster, volunteer, move.to)
+
+  spec best = best_buy(roster, prices, volunteer, move)
+  claim replacements.are_alternatives(roster, volunteer, move.to, best)
+  claim is_best_buy(roster, prices, volunteer, best)
+
+  replacements.overlap_links(roster, volunteer, move.to, move.to)
+  prove every other in volunteer.accepts {
+    if replacements.are_alternatives(roster, volunteer, best, other) {
+      not is_cheaper(prices, other, best)
+    }
+  } by {
+    replacements.links_join(roster, volunteer, move.to, best, other)
+  }
+}
+
+// Two shifts with the same best buy would be alternatives.
+proof fn best_buys_differ(roster: Roster, prices: Prices, volunteer: Volunteer, own: [Move]) {
+  require every move in own { replacements.is_open(roster, volunteer, move.to) }
+  require has_no_alternatives(roster, volunteer, own)
+  claim own.all_distinct(move => best_buy(roster, prices, volunteer, move))
+
+  prove every i in 0..own.size {
+    every j in 0..i {
+      best_buy(roster, prices, volunteer, own[i]) != best_buy(roster, prices, volunteer, own[j])
+    }
+  } by {
+    spec best = best_buy(roster, prices, volunteer, own[i])
+    if best == best_buy(roster, prices, volunteer, own[j]) {
+      has_best_buy(roster, prices, volunteer, own[i])
+      has_best_buy(roster, prices, volunteer, own[j])
+      replacements.links_reverse(roster, volunteer, own[j].to, best)
+      replacements.links_join(roster, volunteer, own[i].to, best, own[j].to)
+    }
+  }
 }
 
 // Picking some of the shifts, each at most once, is worth no more than all that are worth picking.
@@ -117,7 +206,8 @@ proof fn picks_are_bounded(
 proof fn profit_is_bounded(roster: Roster, prices: Prices, own: [Move], id: Int) {
   require are_usable(roster, prices), 0 <= id < roster.volunteers.size
   require every move in own { move.volunteer == id and safety.is_agreed(roster, move) }
-  require own.all_distinct(move => move.from), own.all_distinct(move => move.to)
+  require own.all_distinct(move => move.from),
+    has_no_alternatives(roster, roster.volunteers[id], own)
   claim profit(prices, own) <= volunteer_ceiling(roster, prices, id)
 
   spec volunteer = roster.volunteers[id]
@@ -129,7 +219,21 @@ proof fn profit_is_bounded(roster: Roster, prices: Prices, own: [Move], id: Int)
     volunteer.offers,
     shift => advance.giving + price(prices, shift),
   )
-  picks_are_bounded(own, move => move.to, joinable, shift => advance.taking - price(prices, shift))
+
+  // They'd pay no more if each shift that they take were replaced by its cheapest alternative.
+  prove every move in own { joinable.has(best_buy(roster, prices, volunteer, move)) } by {
+    has_best_buy(roster, prices, volunteer, move)
+  }
+
+  best_buys_differ(roster, prices, volunteer, own)
+  picks_are_bounded(
+    own,
+    move => best_buy(roster, prices, volunteer, move),
+    joinable,
+    shift => advance.taking - price(prices, shift),
+  )
+  prove own.sum(move => advance.taking - price(prices, move.to))
+    <= own.sum(move => advance.taking - price(prices, best_buy(roster, prices, volunteer, move)))
   advances_cover_score(prices, advance, own)
 }
 

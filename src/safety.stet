@@ -171,6 +171,40 @@ pub proof fn staffing_holds(roster: Roster, swaps: [Swap], called_off: [Swap], i
   gain_is_bounded(swaps, called_off, id)
 }
 
+// The volunteer is on the shift once these moves are made.
+spec fn is_on(roster: Roster, made: [Move], volunteer: Int, shift: Int) -> Bool {
+  person = roster.volunteers.get(volunteer) else return false
+  if any move in made { move.volunteer == volunteer and move.to == shift } { return true }
+  (person.works.has(shift) or person.offers.has(shift))
+    and not any move in made { move.volunteer == volunteer and move.from == shift }
+}
+
+spec fn is_running(roster: Roster, shift: Int, moment: Moment) -> Bool {
+  roster.shifts.get(shift)?.when is some(when) and when.start <= moment < when.end
+}
+
+// Whichever of the moves go ahead, a shift that someone is given is never running at the same
+// moment as another that they're on. That covers any rings and chains being called off.
+pub proof fn nobody_is_in_two_places(
+  roster: Roster,
+  swaps: [Swap],
+  made: [Move],
+  given: Move,
+  other: ShiftId,
+  moment: Moment,
+) {
+  require are_sound(roster, swaps),
+    every move in made { swaps.flat_map(swap => swap.moves).has(move) }
+  require made.has(given), other != given.to, is_on(roster, made, given.volunteer, other)
+  claim not (is_running(roster, given.to, moment) and is_running(roster, other, moment))
+
+  spec person = roster.volunteers[given.volunteer]
+  if replacements.overlap(roster, given.to, other) and replacements.is_open(roster, person, other) {
+    replacements.overlap_links(roster, person, given.to, other)
+    replacements.overlap_links(roster, person, other, given.to)
+  }
+}
+
 // The spec's rules for any list of moves, however it might be split into swaps.
 pub spec fn keeps_rules(roster: Roster, moves: [Move]) -> Bool {
   (every move in moves { is_agreed(roster, move) })

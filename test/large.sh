@@ -60,3 +60,47 @@ check_teams() {
 
 check_teams 1 2 "is full"
 check_teams 2 1 "has room, but Desk [0-9]* can't spare anyone"
+
+# With one offer each and no other shifts, times rule nothing out, and every box shows one.
+roster 2000 10000 2 |
+  awk '{ print } /^shift:/ { printf "when: 2027-03-%02d 09:00-12:30\n", 1 + NR % 28 }' |
+  "$PROGRAM" > timed.svg
+grep -qF ">10,000 of 10,000 volunteers can move" timed.svg
+[ "$(grep -c '>[A-Z][a-z][a-z] [0-9]* Mar, 09:00-12:30<' timed.svg)" = 10000 ]
+
+# Writes 2,500 teams of four, with room for every move that the times allow. Ann offers two shifts,
+# but all that she accepts are alternatives. The van overlaps the desk, which Ben keeps, Cy gives up,
+# and Di offers along with another. Each of them also accepts a shift of some other team.
+timed_teams() {
+  awk 'function other() { return int(rand() * 2500) }
+  function shift(name, when, vacant) {
+    printf "shift: %s %d\nwhen: 2027-03-%s\nplaces: 4\nvacant: %d\nminimum: 0\n", name, t, when, vacant
+  }
+  BEGIN {
+    srand(1)
+    for (t = 0; t < 2500; t++) {
+      shift("Store", "08 09:00-12:00", 0)
+      shift("Kitchen", "08 12:00-15:00", 0)
+      shift("Desk", "09 09:00-12:00", 0)
+      shift("Van", "09 11:59-14:00", 4)
+      shift("Early", "13 09:00-12:00", 4)
+      shift("Noon", "13 11:00-14:00", 4)
+      shift("Late", "13 13:00-16:00", 4)
+      printf "volunteer: Ann %d\noffers: Store %d, Kitchen %d\n", t, t, t
+      printf "accepts: Early %d, Late %d, Noon %d\n", t, t, other()
+      printf "volunteer: Ben %d\nworks: Desk %d\noffers: Store %d\n", t, t, t
+      printf "accepts: Van %d, Van %d\n", t, other()
+      printf "volunteer: Cy %d\noffers: Desk %d\naccepts: Van %d, Van %d\n", t, t, t, other()
+      printf "volunteer: Di %d\noffers: Desk %d, Kitchen %d\n", t, t, t
+      printf "accepts: Late %d, Van %d\n", t, other()
+    }
+  }'
+}
+
+timed_teams | "$PROGRAM" --text > timed.txt
+grep -qxF "7,500 of 10,000 volunteers can move, in 7,500 chains." timed.txt
+[ "$(grep -c '^  Cy .* on Van [0-9]* (Tue 9 Mar, 11:59-14:00)\.$' timed.txt)" = 2500 ]
+[ "$(grep -c '^  Di .* on Late [0-9]* (Sat 13 Mar, 13:00-16:00)\.$' timed.txt)" = 2500 ]
+[ "$(grep -cE '^  (Ann|Ben|Di) [0-9]+ keeps' timed.txt)" = 7500 ]
+grep -q "Van [0-9]* overlaps Desk" timed.txt
+grep -q "is an alternative to" timed.txt

@@ -3,7 +3,7 @@ import ./picture { Picture }
 import ./reading { Trip, unspaced }
 import ./roster { Roster, Shift, Volunteer }
 import ./samples {
-  one_long_swap, random_roster, request, tight_shift, with_awkward_names, with_times,
+  one_long_swap, random_roster, request, tight_shift, with_awkward_names, with_clashes, with_times,
 }
 
 test "a name is on one arrow for each trade, and in the panel if an offer is left over" {
@@ -138,6 +138,18 @@ test "every box has its own shift's time under the name, and nothing covers it" 
   roster = with_times(random_roster(seed, most_shifts: 12, most_volunteers: 30), seed)
   expect_readable(roster)
   expect_readable(with_awkward_names(roster, seed))
+}
+
+test "the panel gives the reasons about overlaps" {
+  var all = ""
+  for seed in 0..40 {
+    untimed = random_roster(seed, most_shifts: 20, most_volunteers: 30, most_offers: 3, leeway: 4)
+    roster = with_clashes(untimed, seed, days: 4)
+    expect_readable(roster)
+    all.add(draw(Plan(roster)))
+  }
+
+  expect all.contains(" overlaps ") and all.contains(" is an alternative to ")
 }
 
 test "a ring or chain of any length can be followed" {

@@ -36,3 +36,17 @@ test "the text has every trade and every reason" {
   plan = Plan(if each(false, true) { with_clashes(roster, seed, days: 4) } else { roster })
   expect text(plan).lines()[2..].join("\n") == expected_lines(plan).join("\n")
 }
+
+test "that holds on crowded days too, where every kind of reason comes up" {
+  var all = ""
+  for seed in 0..300 {
+    untimed = random_roster(seed, most_shifts: 20, most_volunteers: 40, most_offers: 3, leeway: 4)
+    plan = Plan(with_clashes(untimed, seed, days: 1 + seed % 6))
+    expect (seed, text(plan).lines()[2..].join("\n")) == (seed, expected_lines(plan).join("\n"))
+    all.add(text(plan))
+  }
+
+  for reason in [" needs ", " overlaps ", " is an alternative to ", " is full", " spare anyone"] {
+    expect (reason, all.count(reason) > 20) == (reason, true)
+  }
+}

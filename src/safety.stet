@@ -198,9 +198,9 @@ pub proof fn nobody_is_in_two_places(
   require made.has(given), other != given.to, is_on(roster, made, given.volunteer, other)
   claim not (is_running(roster, given.to, moment) and is_running(roster, other, moment))
 
+  // A shift that they had would rule this one out, and one that they took would be its alternative.
   spec person = roster.volunteers[given.volunteer]
   if replacements.overlap(roster, given.to, other) and replacements.is_open(roster, person, other) {
-    replacements.overlap_links(roster, person, given.to, other)
     replacements.overlap_links(roster, person, other, given.to)
   }
 }

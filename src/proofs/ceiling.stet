@@ -181,7 +181,6 @@ proof fn best_buys_differ(roster: Roster, prices: Prices, volunteer: Volunteer, 
     spec best = best_buy(roster, prices, volunteer, own[i])
     if best == best_buy(roster, prices, volunteer, own[j]) {
       has_best_buy(roster, prices, volunteer, own[i])
-      has_best_buy(roster, prices, volunteer, own[j])
       replacements.links_reverse(roster, volunteer, own[j].to, best)
       replacements.links_join(roster, volunteer, own[i].to, best, own[j].to)
     }

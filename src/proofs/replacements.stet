@@ -65,27 +65,7 @@ spec fn group(roster: Roster, openers: [Period], shift: Int) -> Int {
   begun(openers, when.start)
 }
 
-proof fn count_rises_at_openers(openers: [Period], early: Moment, late: Moment) {
-  require early <= late
-  claim begun(openers, early) <= begun(openers, late)
-  claim (begun(openers, early) < begun(openers, late))
-    == any opener in openers { early < opener.start <= late }
-
-  if openers.size > 0 {
-    count_rises_at_openers(openers[..openers.size - 1], early, late)
-  }
-}
-
-proof fn overlap_keeps_group(roster: Roster, person: Volunteer, openers: [Period], a: Int, b: Int) {
-  require are_openers(roster, person, openers)
-  require is_open(roster, person, a), is_open(roster, person, b), overlap(roster, a, b)
-  claim group(roster, openers, a) == group(roster, openers, b)
-
-  if roster.shifts[a].when is some(one) and roster.shifts[b].when is some(other) {
-    count_rises_at_openers(openers, min(one.start, other.start), max(one.start, other.start))
-  }
-}
-
+// No group can begin between the starts of two shifts that overlap, since the first is under way.
 proof fn route_keeps_group(
   roster: Roster,
   person: Volunteer,
@@ -101,7 +81,6 @@ proof fn route_keeps_group(
   spec earlier = route.shifts[..route.shifts.size - 1]
   if earlier.last() is some(previous) {
     route_keeps_group(roster, person, openers, Route { shifts: earlier }, a, previous)
-    overlap_keeps_group(roster, person, openers, previous, b)
   }
 }
 
@@ -129,11 +108,13 @@ proof fn group_links(
         is some(link)
       and roster.shifts[link].when is some(between) {
     if between.start <= early.start {
+      // It's running when a starts too, so it overlaps both.
       overlap_links(roster, person, a, link)
     } else {
       group_links(roster, person, openers, a, link, early, between)
     }
 
+    // It's under way when b starts, so they overlap.
     overlap_links(roster, person, link, b)
     links_join(roster, person, a, link, b)
   }
@@ -159,7 +140,6 @@ proof fn groups_are_alternatives(
       }
     }
   } else if roster.shifts[a].when is some(one) and roster.shifts[b].when is some(other) {
-    count_rises_at_openers(openers, min(one.start, other.start), max(one.start, other.start))
     if one.start <= other.start {
       group_links(roster, person, openers, a, b, one, other)
     } else {

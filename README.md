@@ -24,26 +24,35 @@ A file that lists no shifts is a mistake. After a mistake, the file that `-o` na
     title: Swaps for next week
 
     shift: Mon sorting
+      when: 2027-03-08 09:00-12:00
       places: 4
       minimum: 3
 
     shift: Tue van
+      when: 2027-03-09 09:00-12:30
       places: 2
       vacant: 1
       needs: driving, lifting
 
+    shift: Tue desk
+      when: 2027-03-09 12:30-16:00
+      places: 2
+
     volunteer: Ann
       skills: driving, lifting
+      works: Mon sorting, Tue desk
       offers: Mon sorting
       accepts: Tue van
 
 | Key | Meaning | If it's left out |
 |-|-|-|
+| `when` | the shift's date, start and end | it's required if any other shift has one |
 | `places` | the most people that the shift can have | it's required |
 | `vacant` | how many of those places are empty now | 0 |
 | `minimum` | the fewest people that a chain may leave on it | all its places |
 | `needs` | the skills that anyone who joins must have | none |
 | `skills` | the volunteer's skills | none |
+| `works` | the shifts that they're on now, which may repeat their offers | only their offers |
 | `offers` | the shifts that they'd give up | none |
 | `accepts` | the shifts that they'd take, each in place of any one offer | none |
 
@@ -60,8 +69,27 @@ name is refused, so to withdraw someone, delete or comment out all of their line
 line above each name.** If a name is deleted with no blank line above it, the program can't tell,
 and its lines go to the shift or volunteer above.
 
-Shifts have no times, so someone who offers two shifts may be given two that overlap. Nobody should
-accept two that overlap, or one that clashes with a shift that they keep.
+## Times and overlaps
+
+A `when` line has a real date, and two times from 00:00 to 23:59. The end has to be later than the
+start, so a shift can't run past midnight. `9:00 – 12:30` is fine too.
+
+Two shifts overlap if they share any time, but not if one ends just as the other starts. Nobody is
+given a shift that overlaps another of theirs, whichever rings and chains go ahead:
+1. A replacement is ruled out if it overlaps a shift that the person works and hasn't offered.
+2. For someone with two or more offers, it's also ruled out if it overlaps any of those, since a
+   swap may fall through. Someone with one offer may take a shift that overlaps it.
+3. Of the remaining replacements that they're qualified for, those that overlap, directly or through
+   others of them, are alternatives. The person gets one of those at most.
+
+**Rules 2 and 3 are cautious on purpose,** so they can miss a trade that would have worked.
+- Someone who offers Mon van and Wed desk can't take a shift that overlaps Mon van, even in exchange
+  for it. They can if it's their only offer.
+- Someone who accepts 09:00-12:00, 11:00-14:00 and 13:00-16:00 on one day gets just one of those,
+  although the first and the last don't overlap. They can get both if they leave out the middle one.
+
+The program only knows of the shifts in someone's `works` and `offers`, and in a file with no times,
+nothing overlaps.
 
 ## How sure it is
 
@@ -69,6 +97,7 @@ accept two that overlap, or one that clashes with a shift that they keep.
 these rules, and no plan can skip them. If the solver broke one, the program would stop.
 - Whoever gives up a shift offered it, and receives exactly one that they accepted and are
   qualified for. Nobody gives up or receives the same shift twice.
+- Nobody receives a shift that's ruled out for them, or two that are alternatives.
 - Everyone in a ring or chain moves to the shift that the next person leaves.
 - A shift has a vacant place for each chain that ends there, and someone to spare for each that
   starts there.
@@ -79,12 +108,18 @@ these rules, and no plan can skip them. If the solver broke one, the program wou
 **Proved,** of any plan that passes those checks:
 - No shift ends with more people than places, and none that loses people ends below its minimum.
   That stays true if any of the rings and chains are called off.
+- A shift that someone is given never overlaps another that they keep or are given, whichever rings
+  and chains go ahead.
 - Every offer is either traded or on the list of unmet requests, and never both. The list has no
   shift that wasn't offered, and nobody is on it twice.
 - Each person on that list has a reason for every shift that they accepted and didn't receive, and
   for no other.
-- Each reason is true once all the swaps are made: they lack just the skills that are named, or the
-  shift is full, or it has room but none of the shifts that they keep can spare anyone.
+- Each reason is true once all the swaps are made, and is the first of these that applies:
+  - They lack just the skills that are named.
+  - It overlaps the shift that's named, which is the first in the file to rule it out.
+  - They received the alternative that's named, which is said to overlap it only if it does.
+  - The shift is full.
+  - It has room, but none of the shifts that they keep can spare anyone.
 
 It's also proved that nothing is saved until the parser has accepted the file, and that it accepts
 none in which it found no shift.
@@ -96,19 +131,21 @@ don't say that a run finishes.
 **Only tested:**
 - That the solver's plan passes the checks, so that the program doesn't stop. That's tried on random
   months of up to 300 volunteers with up to 5 offers each, and on rosters of 10,000 with known
-  answers, including vacant places, spare people, skills and second offers.
+  answers, including vacant places, spare people, skills, second offers and times.
 - The choice among equally good plans (NOTES.md). It's compared with trying every plan, on 3,000
-  small rosters and on months that are made of 40 small teams. Taking the shortest rings first is
-  compared with a plain search, also for people who trade several shifts.
-- Reading the file. Rosters that are written out read back the same, and for each pair of 22 faulty
-  passages, the earlier mistake is the one that's reported. A zero-width character anywhere in a
-  file changes nothing, and no kind of line break hides a line. With blank lines between sections,
-  taking out any one name gets the file refused if that leaves lines behind. Wherever a `#` is
-  typed, nothing after it is read as a skill. Each kind of apostrophe matches the others.
+  small rosters, on 5,000 with times, and on months that are made of 40 small teams. Taking the
+  shortest rings first is compared with a plain search, also for people who trade several shifts.
+- Reading the file, including its dates and times. Rosters that are written out read back the same,
+  and for each pair of 25 faulty passages, or 29 with times, the earlier mistake is the one that's
+  reported. A zero-width character anywhere in a file changes nothing, and no kind of line break
+  hides a line. With blank lines between sections, taking out any one name gets the file refused if
+  that leaves lines behind. Wherever a `#` is typed, nothing after it is read as a skill. Each kind
+  of apostrophe matches the others.
 - The notice. Tests read the finished SVG as a volunteer would, going by where things are on the
-  page. They follow each arrow from box to box through its name, read every line of the panel, and
-  look for anything that's covered, cut off or too faint. They take the widths of letters from the
-  program, whose ASCII widths are those of Helvetica or Arial, and whose others are estimates.
-- The plain text, whose trades and reasons are compared with the plan line by line.
+  page. They follow each arrow from box to box through its name, read each box's time and every line
+  of the panel, and look for anything that's covered, cut off or too faint. They take the widths of
+  letters from the program, whose ASCII widths are those of Helvetica or Arial, and whose others are
+  estimates.
+- The plain text, whose trades, times and reasons are compared with the plan line by line.
 - That `-o` never replaces the input, even through a link or `<`, and that a failed save leaves the
   old file.

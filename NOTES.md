@@ -1,7 +1,12 @@
 # Notes
 
 ## Open questions
-None.
+- **How should `--short-names` show two people who'd get the same short name?** The ticket makes both
+  Sam Patel and Sam Price `Sam P.`, but then neither could tell which arrow is theirs, which breaks
+  rules 6 and 11. For now they keep their full names, and the coordinator is told. More letters, as
+  in `Sam Pa.` and `Sam Pr.`, would often hide more.
+- **Should a namesake who offers nothing count too?** For now they don't, since they aren't on the
+  notice, and needn't be in the file. So they may see a `Sam P.` who is someone else.
 
 ## Rules that must always hold
 1. If I give up a shift, it's one that I offered, and I get exactly one in return, which I accepted
@@ -18,6 +23,9 @@ None.
 10. No shift that I'm given overlaps another that I have, whichever rings and chains go ahead.
 11. Every reason that I'm given is true, and every time on the notice is its own shift's, with
     nothing covering it.
+12. `--short-names` never changes who trades what, or why a request is unmet.
+13. Without `--short-names`, every name is shown in full, and the option's rules change no byte of
+    the notice or the text.
 
 ## Other rules
 - A volunteer may offer several shifts, but has one list of replacements, and any of those may
@@ -69,6 +77,11 @@ None.
 - Characters that don't show, such as a zero-width space, are ignored when the file is read and
   names or skills are compared. A name keeps them when it's drawn. Outside a comment, a mark that
   changes the direction of text is refused as a control character.
+- With `--short-names`, a volunteer is shown by their first word and an initial, as in `Amara O.`,
+  unless that's also the short or full name of someone else who offers a shift. Those are compared
+  as any names are, so `Sam P.` and `sam p.` are the same, but `Luc E.` and `Luc É.` aren't.
+- Characters that don't show never count as a word or hide a word's first letter. An initial is all
+  that a reader sees as one letter, such as `श्री` in `श्रीवास्तव`.
 - A skill is shown as it's first typed in a `needs` line, whatever its case or apostrophes in later
   ones.
 - Case follows Unicode's default rules, so the Turkish `İlk` and `ilk` are different words.

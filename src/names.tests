@@ -1,3 +1,8 @@
+import ./plan { Plan }
+import ./roster { Volunteer }
+import ./samples { random_roster, request, tight_shift, with_clashes, with_full_names }
+import ./unmet
+
 test "a name is its first word, and the initial of the last word that begins with a letter" {
   expect short("Amara Okafor") == "Amara O."
   expect short("Rosa Maria Smith") == "Rosa S."
@@ -44,4 +49,59 @@ test "the first word and the initial keep the hidden characters that shape them"
   expect short("علی\u{200c}رضا کریمی") == "علی\u{200c}رضا ک."
   expect short("太郎 葛\u{e0100}城") == "太郎 葛\u{e0100}."
   expect short("Amara \u{200b}O\u{200b}kafor") == "Amara O."
+}
+
+// What's shown for people who all offer a shift, and which of them the coordinator is told about.
+fn shortened(typed: List<Text>) -> (List<Text>, List<Text>) {
+  volunteers = typed.map(name => request(name, [0], []))
+  var roster = Roster { shifts: [tight_shift("Mon")], volunteers }
+  kept = shorten(edit roster)
+  (roster.volunteers.map(person => person.name), kept)
+}
+
+test "only those who would share a short name keep their full names" {
+  expect shortened([]) == ([], [])
+  expect shortened(["Sam Patel", "Sam Ng", "Pat Price", "Sam Price", "Sam"])
+    == (["Sam Patel", "Sam N.", "Pat P.", "Sam Price", "Sam"], ["Sam Patel", "Sam Price"])
+  expect shortened(["Luc Emond", "Luc Émond"]) == (["Luc E.", "Luc É."], [])
+}
+
+test "short names are compared as any names are" {
+  pairs: List<List<Text>> = [
+    ["Sam Patel", "sam price"],
+    ["Sam Patel (van)", "Sam Patel (desk)"],
+    ["Luc Évrard", "Luc E\u{301}mond"],
+    ["D'Arcy Ng", "D’Arcy Nunn"],
+    ["Sam Patel", "S\u{200b}am Price"],
+  ]
+  for pair in pairs { expect shortened(pair) == (pair, pair) }
+}
+
+test "nobody is given a name that someone else has in the file" {
+  expect shortened(["Sam Patel", "Sam P."]) == (["Sam Patel", "Sam P."], ["Sam Patel"])
+
+  // The first name has a ligature, so its initial looks like two letters.
+  typed: List<Text> = ["Sam \u{fb01}sher", "Sam fi.", "Sam Fox"]
+  expect shortened(typed) == (typed, typed)
+}
+
+test "a namesake who offers nothing doesn't put a full name on the notice" {
+  volunteers: List<Volunteer> = [request("Sam Price", [], [1]), request("Sam Patel", [0], [1])]
+  var roster = Roster { shifts: [tight_shift("Mon"), tight_shift("Tue")], volunteers }
+  expect shorten(edit roster) == []
+  expect roster.volunteers[1].name == "Sam P."
+}
+
+test "short names change neither who trades what nor why a request is unmet" {
+  seed = each(0..300)
+  untimed = random_roster(seed, most_shifts: 20, most_volunteers: 40, most_offers: 3, leeway: 4)
+  full = with_full_names(if seed % 2 == 0 { with_clashes(untimed, seed) } else { untimed }, seed)
+  var brief = copy full
+  _ = shorten(edit brief)
+  (before, after) = (Plan(full), Plan(brief))
+  expect after.swaps == before.swaps
+  expect unmet.requests(after) == unmet.requests(before)
+
+  shown = brief.volunteers.filter(person => not person.offers.is_empty())
+  expect Set.of(shown.map(person => spelling.key(person.name))).size == shown.size
 }

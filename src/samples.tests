@@ -115,6 +115,20 @@ pub fn with_awkward_names(take roster: Roster, seed: Int) -> Roster {
   roster
 }
 
+const first_names: List<Text> = ["Sam", "sam", "Zoë", "Mary-Jane", "Иван", "<Q&A>"]
+const surnames: List<Text> = ["Patel", "Price", "O'Neil", "Émond", "van der Berg", "Ng (van)"]
+
+// The same roster, in which no two people have one name, but many have one first name and initial.
+pub fn with_full_names(take roster: Roster, seed: Int) -> Roster {
+  var rng = random.new(seed)
+  for id in 0..roster.volunteers.size {
+    first = first_names[rng.below(first_names.size)]
+    roster.volunteers[id].name = "{first} Middle{id} {surnames[rng.below(surnames.size)]}"
+  }
+
+  roster
+}
+
 // Everyone can move one shift along, in a single ring or a single chain.
 pub fn one_long_swap(people: Int, is_ring: Bool) -> Roster {
   shift_count = if is_ring { people } else { people + 1 }

@@ -1,6 +1,7 @@
 // The command. It's the only module that reads or writes anything.
 import cli
 import io
+import ./names
 import ./notice
 import ./parser
 import ./plan { Plan }
@@ -8,9 +9,10 @@ import ./report
 
 // Finds rings and chains of shift trades, and draws them as an SVG notice.
 data Options {
-  file: cli.File?,  // the shifts and requests (default: standard input)
-  out: cli.File?,   // save to this file instead of printing
-  text: Bool,       // write plain text instead of SVG
+  file: cli.File?,    // the shifts and requests (default: standard input)
+  out: cli.File?,     // save to this file instead of printing
+  text: Bool,         // write plain text instead of SVG
+  short_names: Bool,  // show Amara Okafor as Amara O., unless two people would look the same
 }
 
 Options is cli.Cli { file as "FILE", out as "-o --out" }
@@ -41,7 +43,14 @@ fn main() -> u8 {
   }
 
   source = bytes.utf8() else return io.report(1, "swap-rings: the input isn't UTF-8 text")
-  roster = parser.parse(source) catch e { return io.report(1, "swap-rings: {e}") }
+  var roster = parser.parse(source) catch e { return io.report(1, "swap-rings: {e}") }
+  if options.short_names {
+    for name in names.shorten(edit roster) {
+      Log.line(
+        "swap-rings: {name} is shown in full, since {names.short(name)} fits someone else too"
+      )
+    }
+  }
 
   plan = Plan(roster)
   output = if options.text { report.text(plan) } else { notice.draw(plan) }

@@ -1,9 +1,11 @@
 import ./expected
+import ./names
 import ./picture { Picture }
 import ./reading { Trip, unspaced }
 import ./roster { Roster, Shift, Volunteer }
 import ./samples {
-  one_long_swap, random_roster, request, tight_shift, with_awkward_names, with_clashes, with_times,
+  one_long_swap, random_roster, request, tight_shift, with_awkward_names, with_clashes,
+  with_full_names, with_times,
 }
 
 test "a name is on one arrow for each trade, and in the panel if an offer is left over" {
@@ -150,6 +152,20 @@ test "the panel gives the reasons about overlaps" {
   }
 
   expect all.contains(" overlaps ") and all.contains(" is an alternative to ")
+}
+
+test "with short names, each arrow, box and entry in the panel still shows the right person" {
+  seed = each(0..60)
+  timed = with_times(random_roster(seed, most_shifts: 12, most_volunteers: 30), seed)
+  var roster = with_full_names(timed, seed)
+  kept = names.shorten(edit roster)
+  expect_readable(roster)
+
+  // Each person has a middle name of their own, which only shows if their name is kept in full.
+  words = reading.labels(Picture(draw(Plan(roster)))).map(label => label.words).join("|")
+  for person in with_full_names(timed, seed).volunteers {
+    expect words.contains(unspaced(person.name)) == kept.has(person.name)
+  }
 }
 
 test "a ring or chain of any length can be followed" {

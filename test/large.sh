@@ -24,6 +24,16 @@ roster 3000 3000 0 | "$PROGRAM" > one.svg
 grep -qF ">3,000 of 3,000 volunteers can move, in 1 ring.<" one.svg
 [ "$(grep -c '<polygon' one.svg)" = 3000 ]
 
+# Every other volunteer is a Sam P., so only the rest can be shortened.
+roster 2000 10000 2 |
+  awk '/^volunteer:/ { print (n++ % 2 ? "volunteer: Sam " $2 " Patel" : $0 " Okafor"); next } 1' |
+  "$PROGRAM" --short-names > short.svg 2> kept.txt
+grep -qF ">10,000 of 10,000 volunteers can move" short.svg
+[ "$(grep -c '>V[0-9]* O\.<' short.svg)" = 5000 ]
+[ "$(grep -c '>Sam V[0-9]* Patel<' short.svg)" = 5000 ]
+[ "$(grep -c Okafor short.svg)" = 0 ]
+[ "$(grep -c 'is shown in full' kept.txt)" = 5000 ]
+
 # Writes 2,000 teams of five, of whom three in five can move at best. The drivers Ann and Ben want
 # to leave the desk for a van, but half of them must stay, for want of either vacant places or spare
 # people. Cy offers two shifts, and can always trade one with Di. Eve lacks the skill that she needs.

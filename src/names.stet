@@ -1,6 +1,6 @@
 // Shortens volunteers' names, for a notice that hangs in public.
 import unicode
-import ./roster { Roster }
+import ./roster { Roster, Volunteer }
 import ./spelling
 
 // The letter that the word begins with, and its accents.
@@ -22,23 +22,73 @@ pub fn short(name: Str) -> Text {
   "{first} {last}."
 }
 
-// The keys of the names that a reader could take for this one.
-fn keys_of(name: Str) -> List<Text> {
-  (full, brief) = (spelling.key(name), spelling.key(short(name)))
-  if full == brief { [full] } else { [full, brief] }
+// The person is on the notice, and the key is that of their full or their short name.
+spec fn answers_to(person: Volunteer, key: Str) -> Bool {
+  person.offers.size > 0
+    and (spelling.key(person.name) == key or spelling.key(short(person.name)) == key)
+}
+
+// How many people on the notice each key could mean.
+fn count_bearers(people: [Volunteer]) -> Map<Text, Int> {
+  claim every key: Text {
+    (result.get(key) else 0) == people.count(person => answers_to(person, key))
+  }
+
+  var bearers = Map<Text, Int>()
+  for at, person in people {
+    invariant every key: Text {
+      (bearers.get(key) else 0) == people[..at].count(other => answers_to(other, key))
+    }
+
+    if person.offers.is_empty() { continue }
+    (full, brief) = (spelling.key(person.name), spelling.key(short(person.name)))
+    bearers.increment(full)
+    if brief != full { bearers.increment(brief) }
+  }
+
+  bearers
+}
+
+spec fn has_namesake(people: [Volunteer], id: Int) -> Bool {
+  any other in 0..people.size {
+    other != id and answers_to(people[other], spelling.key(short(people[id].name)))
+  }
+}
+
+// No two people on the notice have the same name.
+spec fn are_told_apart(people: [Volunteer]) -> Bool {
+  every a, first in people {
+    every b, second in people {
+      if a != b and first.offers.size > 0 and second.offers.size > 0 {
+        spelling.key(first.name) != spelling.key(second.name)
+      }
+    }
+  }
 }
 
 // Shortens each volunteer's name, unless it would then also fit someone else on the notice, since
 // neither could tell which trade is theirs. Returns the names that are kept in full for that
 // reason.
 pub fn shorten(edit roster: Roster) -> List<Text> {
-  // Only those who offer a shift are on the notice.
-  var bearers = Map<Text, Int>()
-  for person in roster.volunteers {
-    if person.offers.is_empty() { continue }
-    for key in keys_of(person.name) { bearers.increment(key) }
+  // Nothing changes but volunteers' names.
+  claim roster.title == old roster.title and roster.shifts == old roster.shifts
+  claim roster.volunteers.size == old roster.volunteers.size
+  claim every id, was in old roster.volunteers {
+    roster.volunteers[id] == Volunteer { ..was, name: roster.volunteers[id].name }
   }
 
+  // Everyone on the notice gets their own short name, unless they have a namesake there.
+  claim every id, was in old roster.volunteers {
+    if was.offers.size > 0 {
+      roster.volunteers[id].name
+        == if has_namesake(old roster.volunteers, id) { was.name } else { short(was.name) }
+    }
+  }
+
+  // Two people never come to look like one.
+  claim if are_told_apart(old roster.volunteers) { are_told_apart(roster.volunteers) }
+
+  bearers = count_bearers(roster.volunteers)
   var kept = List<Text>()
   for edit person in roster.volunteers {
     if person.offers.is_empty() { continue }

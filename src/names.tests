@@ -1,5 +1,4 @@
 import ./plan { Plan }
-import ./roster { Volunteer }
 import ./samples { random_roster, request, tight_shift, with_clashes, with_full_names }
 import ./unmet
 

@@ -13,6 +13,7 @@ leaves one empty on a shift that can spare someone.
     stet build                                   # writes tmp/main
     tmp/main examples/march.txt -o tmp/march.svg # saves the notice, which any browser opens
     tmp/main examples/march.txt --text           # prints the same plan as sentences
+    tmp/main examples/march.txt --short-names    # shows Amara Okafor as Amara O.
 
 With no file it reads standard input, and with no `-o` it prints. It exits with 1 for a mistake in
 the file, 2 for a wrong option or a file that can't be read, and 3 if it can't write the output.
@@ -91,6 +92,32 @@ given a shift that overlaps another of theirs, whichever rings and chains go ahe
 The program only knows of the shifts in someone's `works` and `offers`, and in a file with no times,
 nothing overlaps.
 
+## Short names
+
+For a notice that hangs in public, `--short-names` shows each volunteer by their first word and an
+initial, on the notice or in the text. The initial is from the last of their other words that begins
+with a letter, and keeps its case and its accent.
+
+| In the file | Shown as |
+|-|-|
+| `Amara Okafor` | `Amara O.` |
+| `Rosa Maria Smith` | `Rosa S.` |
+| `Zoe Hughes-Whitaker` | `Zoe H.` |
+| `Sam Patel (driver)` | `Sam P.` |
+| `Kofi`, `Joy (van)` | the same, since there's no initial |
+
+The title and the names of shifts and skills are never shortened, even if they have a volunteer's
+name in them. Messages about mistakes keep full names.
+
+**The program can't know which word is a surname.** `Sam Patel Jr` is `Sam J.`, and
+`Sam Patel (van driver)` is `Sam d.` If a surname is written first, it's shown whole.
+
+**People who would look the same keep their full names.** If Sam Patel and Sam Price both offer a
+shift, neither could tell which `Sam P.` is meant. So both are shown in full, and a message on
+standard error names each of them, although the run still succeeds. To hide those names too, give
+one of them another first word, as in `Sammy Price`. Someone who offers no shift isn't on the notice,
+and doesn't count.
+
 ## How sure it is
 
 **Checked on every run,** before anything is written. The checks are proved to hold the plan to
@@ -124,9 +151,15 @@ these rules, and no plan can skip them. If the solver broke one, the program wou
 It's also proved that nothing is saved until the parser has accepted the file, and that it accepts
 none in which it found no shift.
 
-The proofs about the plan begin with the roster as it was read, and end with the plan and the unmet
-list as data. They don't cover reading the file, or putting those into words and pictures, and they
-don't say that a run finishes.
+For `--short-names`, it's proved that:
+- Shortening changes nothing in the roster but volunteers' names.
+- Everyone who offers a shift gets their short name, unless it's also the short or full name of
+  someone else who offers one. Then they keep their full name.
+- If those people all had different names, they still do.
+
+The proofs about the plan begin with the roster as it was read, with any names shortened, and end
+with the plan and the unmet list as data. They don't cover reading the file, or putting those into
+words and pictures, and they don't say that a run finishes.
 
 **Only tested:**
 - That the solver's plan passes the checks, so that the program doesn't stop. That's tried on random
@@ -147,5 +180,8 @@ don't say that a run finishes.
   letters from the program, whose ASCII widths are those of Helvetica or Arial, and whose others are
   estimates.
 - The plain text, whose trades, times and reasons are compared with the plan line by line.
+- What a name's short form is, which spellings count as one name, and the message about those that
+  are kept in full. That the solver takes no notice of names, so that short ones give the same
+  trades and reasons, is tried on 300 random rosters.
 - That `-o` never replaces the input, even through a link or `<`, and that a failed save leaves the
   old file.

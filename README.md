@@ -125,12 +125,12 @@ these rules, and no plan can skip them. If the solver broke one, the program wou
 - Whoever gives up a shift offered it, and receives exactly one that they accepted and are
   qualified for. Nobody gives up or receives the same shift twice.
 - Nobody receives a shift that's ruled out for them, or two that are alternatives.
-- Everyone in a ring or chain moves to the shift that the next person leaves.
+- Everyone in a ring or chain moves to the shift that the next person leaves, except the last in a
+  chain, who takes a vacant place.
 - A shift has a vacant place for each chain that ends there, and someone to spare for each that
   starts there.
-- No other plan within the rules moves more people, or moves as many and trades more shifts. The
-  check works out a ceiling that's proved to hold for every such plan, and this one has to reach it
-  (src/ceiling.stet).
+- No other plan within the rules moves more people, or moves as many and trades more shifts
+  (src/ceiling.stet). Those rules include the cautious ones about overlaps.
 
 **Proved,** of any plan that passes those checks:
 - No shift ends with more people than places, and none that loses people ends below its minimum.
@@ -148,18 +148,19 @@ these rules, and no plan can skip them. If the solver broke one, the program wou
   - The shift is full.
   - It has room, but none of the shifts that they keep can spare anyone.
 
-It's also proved that nothing is saved until the parser has accepted the file, and that it accepts
-none in which it found no shift.
+It's also proved that nothing is saved unless the file was accepted, and that a file in which no
+shift was found is refused.
 
-For `--short-names`, it's proved that:
-- Shortening changes nothing in the roster but volunteers' names.
+**Proved,** of the step that shortens names:
+- It changes nothing but volunteers' names.
 - Everyone who offers a shift gets their short name, unless it's also the short or full name of
   someone else who offers one. Then they keep their full name.
-- If those people all had different names, they still do.
+- If everyone who offers a shift had a differently spelled name, they still do. Such names can still
+  look alike, as `Maria I.` and `Maria l.` do on the notice, and the program doesn't catch that.
 
-The proofs about the plan begin with the roster as it was read, with any names shortened, and end
-with the plan and the unmet list as data. They don't cover reading the file, or putting those into
-words and pictures, and they don't say that a run finishes.
+**Where the proofs stop.** They begin with the shifts and volunteers as they were read, so they know
+nothing of a shift that's left out of `works`, or of a mistyped time or skill. They end before the
+plan is put into words and pictures, and they don't say that a run finishes.
 
 **Only tested:**
 - That the solver's plan passes the checks, so that the program doesn't stop. That's tried on random
@@ -180,8 +181,9 @@ words and pictures, and they don't say that a run finishes.
   letters from the program, whose ASCII widths are those of Helvetica or Arial, and whose others are
   estimates.
 - The plain text, whose trades, times and reasons are compared with the plan line by line.
-- What a name's short form is, which spellings count as one name, and the message about those that
-  are kept in full. That the solver takes no notice of names, so that short ones give the same
-  trades and reasons, is tried on 300 random rosters.
-- That `-o` never replaces the input, even through a link or `<`, and that a failed save leaves the
-  old file.
+- What a name's short form is, and that `--short-names` puts it on the notice and in the text.
+- Which spellings count as one name, and the message about names that are kept in full.
+- That `--short-names` gives the same trades and reasons, which is tried on 300 random rosters.
+- That a failed save leaves the old file, and that `-o` never replaces the input, even through a
+  link or `<`. It can't tell where a pipe's text came from, so `cat week.txt | tmp/main -o week.txt`
+  does replace it.

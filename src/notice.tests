@@ -99,6 +99,9 @@ fn expect_readable(roster: Roster) {
   image = Picture(draw(plan))
   expect image.flaws() == []
 
+  // A browser may trim a few pixels as it fits the page to a sheet (test/print.py).
+  expect image.marks[1..].all(mark => picture.encloses(image.page.grown(-10), mark.area))
+
   trips = reading.trips(image)
   expect trips.map(trip => trip_words(trip)).sorted() == expected_trips(plan)
 

@@ -79,16 +79,41 @@ def draw(roster, path):
     return tuple(map(int, re.search(r'viewBox="0 0 (\d+) (\d+)"', path.read_text()).groups()))
 
 
+# Everyone offers a shift of their own, and has a line with the key for the next person's.
+def in_a_circle(people, key):
+    return "".join(
+        f"shift: S{n}\nplaces: 2\nvolunteer: V{n}\noffers: S{n}\n{key}: S{(n + 1) % people}\n"
+        for n in range(people))
+
+
 if not shutil.which("chromium"):
     pathlib.Path(os.environ["SKIP_FILE"]).write_text("Chromium isn't installed")
     sys.exit()
 
 signal.alarm(300)
-march = (pathlib.Path(__file__).parent.parent / "examples/march.txt").read_text()
+rosters = {
+    "march": (pathlib.Path(__file__).parent.parent / "examples/march.txt").read_text(),
+    "no offers": "shift: Mon\nplaces: 1",
+    "tall ring": in_a_circle(150, "accepts"),
+    "tall panel": in_a_circle(150, "works"),
+}
+
 with Browser() as browser:
-    path = pathlib.Path("march.svg")
-    width, height = draw(march, path)
-    browser.open(path)
-    for paper in PAPERS:
-        [sheet] = windows(browser.print(paper, landscape=False), (width, height))
-        assert sheet.right > width - ROUNDING, f"{paper} ends at {sheet.right:.0f} of {width}"
+    for name, roster in rosters.items():
+        path = pathlib.Path(name + ".svg")
+        width, height = draw(roster, path)
+        browser.open(path)
+        for paper in PAPERS:
+            for landscape in (False, True):
+                sheets = windows(browser.print(paper, landscape), (width, height))
+                case = f"{name}, {width} by {height}, on {paper}, {landscape=}: {sheets[:2]}"
+                assert len(sheets) > 1 or not name.startswith("tall"), case
+
+                # The notice is as wide as each sheet, so it's neither cut off nor shrunk further.
+                # Each sheet goes on from where the one before ended, down to the notice's end.
+                reached = 0
+                for sheet in sheets:
+                    assert abs(sheet.left) < ROUNDING and abs(sheet.right - width) < ROUNDING, case
+                    assert abs(sheet.top - reached) < ROUNDING, case
+                    reached = sheet.bottom
+                assert reached > height - ROUNDING, case

@@ -26,6 +26,7 @@
 12. `--short-names` never changes who trades what, or why a request is unmet.
 13. Without `--short-names`, every name is shown in full, and the option's rules change no byte of
     the notice or the text.
+14. Everything on the notice lies within the printed sheet's width.
 
 ## Other rules
 - A volunteer may offer several shifts, but has one list of replacements, and any of those may

@@ -19,6 +19,13 @@ With no file it reads standard input, and with no `-o` it prints. It exits with 
 the file, 2 for a wrong option or a file that can't be read, and 3 if it can't write the output.
 A file that lists no shifts is a mistake. After a mistake, the file that `-o` names is as it was.
 
+## Printing the notice
+
+Open the saved notice in Chromium, and print it with the default settings. Its full width fits A4 or
+Letter, either way round, and the words are larger in landscape. A tall notice runs on to more
+sheets, so put them all up. **A sheet's end may cut through a line,** which then goes on at the top
+of the next sheet. Other browsers haven't been tried.
+
 ## The coordinator's file
 
     # A line that begins with # is a comment.
@@ -180,6 +187,8 @@ plan is put into words and pictures, and they don't say that a run finishes.
   of the panel, and look for anything that's covered, cut off or too faint. They take the widths of
   letters from the program, whose ASCII widths are those of Helvetica or Arial, and whose others are
   estimates.
+- Printing. Chromium prints short and tall notices to PDF, on A4 and Letter either way round, and
+  each has to fill its sheets' width and be there from top to bottom. No printer was tried.
 - The plain text, whose trades, times and reasons are compared with the plan line by line.
 - What a name's short form is, and that `--short-names` puts it on the notice and in the text.
 - Which spellings count as one name, and the message about names that are kept in full.

@@ -13,6 +13,7 @@ pub data Picture { page: Rect, marks: List<Mark> }
 table Element | attributes: Str {
   svg         | "xmlns width height viewBox font-family"
   title       | ""
+  style       | ""
   g           | "transform"
   rect        | "x y width height rx fill stroke stroke-width stroke-dasharray"
   text        | "x y font-size font-weight text-anchor fill"
@@ -99,6 +100,7 @@ pub fn Picture.new(image: Str) -> Picture {
         expect tag.get("viewBox") == "0 0 {page.width} {page.height}"
       }
       :title => {}
+      :style => expect content == `@media print { svg { width: 100%; height: auto } }`
       :g => {
         offset = tag.get("transform").trim_prefix("translate(").trim_suffix(")")
         [x, y] = offset.words().map(word => whole_number(word)) else panic("not a translation")

@@ -65,10 +65,15 @@ pub fn moved(x: Int, y: Int, parts: [Html]) -> Html {
   "<g transform=\"translate({x} {y})\">\n{Html.join(parts)}</g>\n"
 }
 
+// Unless it's told to fit the sheet, a browser cuts off the side of a wide image when it prints.
+// Inside an SVG a style is read as markup, so this one can't have a < or an &.
+const print_style: Html = "<style>@media print \{ svg \{ width: 100%; height: auto } }</style>"
+
 pub fn document(title: Str, size: Extent, parts: [Html]) -> Text {
   image: Html = """
     <svg xmlns="http://www.w3.org/2000/svg" width="{size.width}" height="{size.height}" viewBox="0 0 {size.width} {size.height}" font-family="{lettering.font_family}">
     <title>{title}</title>
+    {print_style}
     {Html.join(parts)}</svg>
 
     """

@@ -21,8 +21,9 @@ grep -qF "Ann gives up Mon and takes Ben's place on Tue." out
 "$PROGRAM" week.txt -o notice.svg
 grep -qF ">Ring 1<" notice.svg
 
-# A file with no times gives the notice that it did before shifts had times, byte for byte.
-[ "$(cksum < notice.svg)" = "1388865969 3688" ]
+# A file with no times gives the notice that it did before shifts had times, byte for byte, apart
+# from the line that's only for printing.
+[ "$(grep -v '^<style>@media print ' notice.svg | cksum)" = "1388865969 3688" ]
 
 # However the input and the output are given, one never replaces the other.
 cp week.txt before.txt

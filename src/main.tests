@@ -162,6 +162,20 @@ test "a note after a skill neither makes Ann a driver nor stops her being one" w
   })
 }
 
+test "a note in brackets or after a full-width # doesn't make Ann a driver" with scenarios {
+  (skills, fault) = each(
+    ("lifting (lapsed: first aid, driving, forklift)", "a comma inside brackets"),
+    ("lifting ＃ lapsed: first aid, driving", "a ＃"),
+  )
+  input = three_shifts + "  accepts: Tue van\n  skills: {skills}\n"
+  with_tool(() => {
+    expect run_command("--text", input: input) == refusal(
+      "line 16: \"skills\" can't have {fault}, and a note needs a comment line of its own, "
+        + "beginning with #"
+    )
+  })
+}
+
 test "a curly apostrophe doesn't lose a trade, and names are shown as typed" with scenarios {
   input = """
     shift: St Mary’s pantry

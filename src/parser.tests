@@ -145,6 +145,8 @@ const faulty_passages: List<Text> = [
   "volunteer: ?\nplaces: 1",
   "volunteer: ?\n\nskills: a",
   "volunteer: ?\nskills: a # b",
+  "volunteer: ?\nskills: a ＃ b",
+  "shift: ?\nneeds: a (b, c)\nplaces: 1",
   "volunteer:",
   "volunteer: ?\nvolunteer: ?",
   "volunteer: ?\noffers: ?",
@@ -488,6 +490,48 @@ test "a # is refused anywhere in a list of skills, but titles and names may have
   roster = parse("title: Week #2\nshift: Van #2\nplaces: 1\nvolunteer: Ann #2\noffers: van #2")
   expect (roster.title, roster.shifts[0].name) == ("Week #2", "Van #2")
   expect roster.volunteers == [Volunteer { name: "Ann #2", offers: [0] }]
+}
+
+// Whether the text ends inside brackets, which shows once each closed pair is struck out.
+fn ends_in_brackets(text: Str) -> Bool {
+  ["()", "[]"].any(pair => {
+    var marks = text.char_list().map(c => "{c}").filter(mark => pair.contains(mark)).join("")
+    while marks.contains(pair) { marks = marks.replace(pair, "") }
+    marks.contains(pair[..1])
+  })
+}
+
+// Every text that's made of at most that many pieces.
+fn texts_of(pieces: [Str], most: Int) -> List<Text> {
+  if most == 0 { return [""] }
+  shorter = texts_of(pieces, most - 1)
+  pieces.flat_map(piece => shorter.map(rest => piece + rest)) + [""]
+}
+
+test "a list of skills is refused just if it has a comment mark, or a comma would split a note" {
+  (above, key) = each(("shift: A\nplaces: 1", "needs"), ("title: A\nvolunteer: Ann", "skills"))
+  for list in texts_of(["a", ",", "(", ")", "[", "]", "＃"], 5) {
+    file = "{above}\n{key}: {list}\nshift: B\nplaces: 1"
+    is_split = any at in 0..list.size { list[at] == ',' and ends_in_brackets(list[..at]) }
+    if is_split or list.contains("＃") {
+      message = complaint(file)
+      is_told = message.starts_with("3: ") and message.contains("a comment line of its own")
+      expect (list, is_told) == (list, true)
+    } else {
+      roster = parse(file)
+      skills = roster.shifts[0].needs + roster.volunteers.flat_map(person => person.skills)
+      typed = list.split(',').map(item => "{item}").filter(item => not item.is_empty())
+      expect (list, Set.of(skills)) == (list, Set.of(typed))
+    }
+  }
+}
+
+test "a title or a name may have a ＃, or a comma in brackets" {
+  roster = parse(
+    "title: March (1, 2) ＃1\nshift: Van (＃2\nplaces: 1\nshift: Desk\nplaces: 1\n"
+      + "volunteer: Ann (van, ＃2)\noffers: Van (＃2, Desk"
+  )
+  expect roster.volunteers == [Volunteer { name: "Ann (van, ＃2)", offers: [0, 1] }]
 }
 
 test "any apostrophe matches any other, wherever names or skills are compared" {

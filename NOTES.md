@@ -18,7 +18,7 @@
 6. The notice shows me whose place I take, or else why my request is unmet, and nothing covers it.
 7. In a file with a blank line between sections, commenting out or deleting any one `volunteer` or
    `shift` line never gives its lines to another.
-8. Nothing that the coordinator writes after a `#` ever counts as someone's skill.
+8. Nothing that the coordinator writes after a `#` or `＃` ever counts as someone's skill.
 9. A refused file never changes the saved notice.
 10. No shift that I'm given overlaps another that I have, whichever rings and chains go ahead.
 11. Every reason that I'm given is true, and every time on the notice is its own shift's, with
@@ -55,6 +55,8 @@
 - Someone who trades only some of their offers is both on an arrow and in the panel.
 - A volunteer with no offer is only counted among the people on the shifts that they work. One with
   no replacement is listed as unmet.
+- In `skills` and `needs`, a bracket is only closed by one of its own kind, later on the same line.
+  One that's never closed is fine if no comma follows it. A `＃` never begins a comment.
 - Skills are only asked of people who join a shift, and not of those who stay on it.
 - A list's key may be repeated to add to the list. An item that's listed twice counts once.
 - The file is refused at its first mistake, such as an unknown shift, a name that's used twice, a

@@ -68,8 +68,10 @@ Lists have commas between their items. Case and indentation don't matter, and `'
 as the same, so `O'Brien` and `O’Brien` are one name. Each name is shown as it's typed on its own
 `shift` or `volunteer` line. People who aren't trading needn't be listed.
 
-A comment needs a line of its own, so a `#` in `skills` or `needs` is refused. A title or a name may
-have one, as in `Van #2`.
+A note needs a comment line of its own. So a `skills` or `needs` line is refused if it has a `#`, a
+full-width `＃`, or a comma after a `(` or `[` that hasn't been closed yet. `first aid (level 2)` is
+one skill, and a title or a name may have a `#`, as in `Van #2`. **Any other note on those lines is
+read as skills,** so `skills: lifting - lapsed: first aid, driving` makes someone a driver.
 
 A shift's or a volunteer's lines end at a blank line, and at a commented-out name such as
 `# volunteer: Ben`. Other comments end nothing. A line that's left between such an end and the next
@@ -177,10 +179,11 @@ plan is put into words and pictures, and they don't say that a run finishes.
   small rosters, on 5,000 with times, and on months that are made of 40 small teams. Taking the
   shortest rings first is compared with a plain search, also for people who trade several shifts.
 - Reading the file, including its dates and times. Rosters that are written out read back the same,
-  and for each pair of 25 faulty passages, or 29 with times, the earlier mistake is the one that's
+  and for each pair of 27 faulty passages, or 31 with times, the earlier mistake is the one that's
   reported. A zero-width character anywhere in a file changes nothing, and no kind of line break
   hides a line. With blank lines between sections, taking out any one name gets the file refused if
-  that leaves lines behind. Wherever a `#` is typed, nothing after it is read as a skill. Each kind
+  that leaves lines behind. Wherever a `#` is typed, nothing after it is read as a skill. Every list
+  of up to five letters, commas, brackets and `＃` is refused or read as described above. Each kind
   of apostrophe matches the others.
 - The notice. Tests read the finished SVG as a volunteer would, going by where things are on the
   page. They follow each arrow from box to box through its name, read each box's time and every line

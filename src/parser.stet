@@ -24,12 +24,39 @@ type Reader {
 
 fn Reader.refuse(edit self, entry: Entry, message: Str) { @mistakes.push(entry.mistake(message)) }
 
+// Whether a comma follows an opening bracket that hasn't been closed yet.
+fn has_comma_between(list: Str, opening: u8, closing: u8) -> Bool {
+  var depth = 0
+  for byte in list.bytes {
+    if byte == opening { depth += 1 }
+    if byte == closing and depth > 0 { depth -= 1 }
+    if byte == ',' and depth > 0 { return true }
+  }
+
+  false
+}
+
+// What to tell the coordinator if the list has a note, whose words would be read as skills.
+fn note_refusal(list: Str) -> Text? {
+  if list.has('#') {
+    return "can't have a #, and a comment needs a line of its own"
+  }
+
+  advice = "a note needs a comment line of its own, beginning with #"
+  if list.contains("＃") { return "can't have a ＃, and {advice}" }
+  if has_comma_between(list, '(', ')') or has_comma_between(list, '[', ']') {
+    return "can't have a comma inside brackets, and {advice}"
+  }
+
+  none
+}
+
 // Spells each skill as it was first spelled, so that later code can compare skills with `==`.
 fn Reader.read_skills(edit self, entries: [Entry]) -> List<Text> {
   var skills = List<Text>()
   for entry in entries {
-    if entry.value.has('#') {
-      @refuse(entry, "\"{entry.key.name}\" can't have a #, and a comment needs a line of its own")
+    if note_refusal(entry.value) is some(refusal) {
+      @refuse(entry, "\"{entry.key.name}\" {refusal}")
       continue
     }
 

@@ -250,6 +250,35 @@ test "a date that doesn't exist is refused on its line" with scenarios {
   })
 }
 
+test "an afternoon that's typed as 1:00-4:00 doesn't put Ann in two places" with scenarios {
+  input = """
+    shift: Mon desk
+      when: 2027-03-08 09:00-12:00
+      places: 2
+      minimum: 1
+
+    shift: Tue van
+      when: 2027-03-09 13:00-16:00
+      places: 2
+      vacant: 1
+
+    shift: Tue pantry
+      when: 2027-03-09 1:00-4:00
+      places: 3
+
+    volunteer: Ann
+      works: Tue pantry
+      offers: Mon desk
+      accepts: Tue van
+    """
+  with_tool(() => {
+    expect run_command("--text", input: input) == refusal(
+      "line 12: the clock has 24 hours, so write 1:00 as 13:00 if it's after noon, or as 01:00 if "
+        + "it's before"
+    )
+  })
+}
+
 test "a shift with no time is reported before a wrong time further down" with scenarios {
   input = """
     shift: Mon desk

@@ -86,6 +86,35 @@ test "a shift may have one time, and any other form is refused with an example" 
   expect complaint("volunteer: Ann\n{morning}") == `2: "when" belongs under a shift`
 }
 
+// Each way to type an hour, with the hours that a coordinator could mean by it.
+fn typed_hours() -> List<(Text, List<Int>)> {
+  var hours: List<(Text, List<Int>)> = [("0", [0]), ("8", [8]), ("9", [9])]
+  for hour in 1..=7 { hours.push(("{hour}", [hour, hour + 12])) }
+  for hour in 0..24 { hours.push((hour.zero_pad(2), [hour])) }
+  hours
+}
+
+test "a time is read only if it can mean just one thing, and otherwise both are shown" {
+  dash = each("-", " – ", "-\u{200b}")
+  for (from, starts) in typed_hours() {
+    for (until, ends) in typed_hours() {
+      file = "shift: A\nplaces: 1\nwhen: 2027-03-09 {from}:05{dash}{until}:59"
+      start = starts.map(hour => "{hour.zero_pad(2)}:05")
+      end = ends.map(hour => "{hour.zero_pad(2)}:59")
+      if [start, end].first_where(meanings => meanings.size > 1) is some(forms) {
+        message = complaint(file)
+        is_told = message.starts_with("3: the clock has 24 hours")
+          and forms.all(form => message.contains(form))
+        expect (file, is_told) == (file, true)
+      } else if start[0] < end[0] {
+        expect parse(file).shifts[0].when?.text() == "Tue 9 Mar, {start[0]}-{end[0]}"
+      } else {
+        expect complaint(file).starts_with(`3: "when" needs a real date, a start and a later end`)
+      }
+    }
+  }
+}
+
 test "if any shift has a time, one without is refused on its name line" {
   (timed, untimed) = ("shift: A\nplaces: 1\n{morning}\n", "shift: B\nplaces: 1\n")
   refusal = `B needs a "when" line, since another shift has one`
@@ -179,6 +208,7 @@ fn faulty_timed_passages() -> List<Text> {
 
   timed + [
     "shift: ?\nplaces: 1\nwhen: soon",
+    "shift: ?\nwhen: 2027-03-09 1:00-4:00\nplaces: 1",
     "shift: ?\nplaces: 1\n{morning}\n{morning}",
     "shift: ?\nplaces: 1\n\n{morning}",
     "shift: ?\nplaces: 1\nshift: ??\nplaces: 1\n{morning}",

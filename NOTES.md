@@ -64,8 +64,10 @@
   offers, or more people working or offering a shift than are on it, with each counted once. The
   first is the one on the earliest line, and a mistake in a whole shift or volunteer is on the line
   with its name.
-- A `when` line that isn't in the form is refused with an example. An hour may have one digit, but
-  a month, a day or a minute has two. An en dash is only allowed between the times.
+- A `when` line that isn't in the form is refused with an example. The hours 0, 8 and 9 may have
+  one digit, but a month, a day or a minute has two. An en dash is only allowed between the times.
+- A `when` line's date, start and end are read in that order, and the first fault is reported. So
+  `9:00-5:00` is told about the 24-hour clock, and not that it ends before it starts.
 - A `when` line that's wrong still means that every shift needs one. One that was cut off from its
   shift doesn't.
 - A line isn't blamed for what a later mistake may explain. If `shfit: Mon` is misspelled, that's

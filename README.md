@@ -84,6 +84,9 @@ and its lines go to the shift or volunteer above.
 A `when` line has a real date, and two times from 00:00 to 23:59. The end has to be later than the
 start, so a shift can't run past midnight. `9:00 – 12:30` is fine too.
 
+The clock has 24 hours. A time from `1:00` to `7:59` is refused, since it may be meant as after noon,
+so write `13:00` or `01:00`. `8:00` and `9:00` are always in the morning.
+
 Two shifts overlap if they share any time, but not if one ends just as the other starts. Nobody is
 given a shift that overlaps another of theirs, whichever rings and chains go ahead:
 1. A replacement is ruled out if it overlaps a shift that the person works and hasn't offered.
@@ -179,12 +182,12 @@ plan is put into words and pictures, and they don't say that a run finishes.
   small rosters, on 5,000 with times, and on months that are made of 40 small teams. Taking the
   shortest rings first is compared with a plain search, also for people who trade several shifts.
 - Reading the file, including its dates and times. Rosters that are written out read back the same,
-  and for each pair of 27 faulty passages, or 31 with times, the earlier mistake is the one that's
+  and for each pair of 27 faulty passages, or 32 with times, the earlier mistake is the one that's
   reported. A zero-width character anywhere in a file changes nothing, and no kind of line break
   hides a line. With blank lines between sections, taking out any one name gets the file refused if
   that leaves lines behind. Wherever a `#` is typed, nothing after it is read as a skill. Every list
-  of up to five letters, commas, brackets and `＃` is refused or read as described above. Each kind
-  of apostrophe matches the others.
+  of up to five letters, commas, brackets and `＃` is refused or read as described above. So is every
+  pair of hours, with one digit or two. Each kind of apostrophe matches the others.
 - The notice. Tests read the finished SVG as a volunteer would, going by where things are on the
   page. They follow each arrow from box to box through its name, read each box's time and every line
   of the panel, and look for anything that's covered, cut off or too faint. They take the widths of

@@ -104,7 +104,11 @@ fn Reader.read_count(edit self, section: Section, key: Key, most: Size) -> Size?
 
 fn Reader.read_when(edit self, section: Section) -> Period? {
   entry = try @only_entry(section.entries_for(:when))
-  when = period.parse(spelling.visible(entry.value))
+  when = period.parse(spelling.visible(entry.value)) catch unclear {
+    @refuse(entry, unclear.advice())
+    return none
+  }
+
   if when is none {
     @refuse(
       entry,

@@ -17,11 +17,25 @@ pub fn Period.text(self) -> Text {
   "{day_names[date.weekday() - 1]} {date.day} {month}, {clock_text(@start)}-{clock_text(@end)}"
 }
 
-// Reads "09:00" or "9:00".
+// A time such as 1:00, which may have been meant as 13:00.
+pub data UnclearHour { hour: Int, minute: Int }
+
+pub fn UnclearHour.advice(self) -> Text {
+  minute = @minute.zero_pad(2)
+  "the clock has 24 hours, so write {@hour}:{minute} as {@hour + 12}:{minute} if it's after noon, "
+    + "or as 0{@hour}:{minute} if it's before"
+}
+
+// Reads "09:00" or "9:00", but fails for "1:00".
 fn parse_clock(text: Str) -> time.TimeOfDay? {
   (hour, some(minute)) = text.trim().cut(':') else return none
   if hour.size > 2 or minute.size != 2 { return none }
-  time.TimeOfDay.of(try hour.parse_digits(10), try minute.parse_digits(10), 0)
+  clock = try time.TimeOfDay.of(try hour.parse_digits(10), try minute.parse_digits(10), 0)
+  if hour.size == 1 and 1 <= clock.hour <= 7 {
+    fail UnclearHour { hour: clock.hour, minute: clock.minute }
+  }
+
+  clock
 }
 
 // Reads "2027-03-09 09:00-12:30".

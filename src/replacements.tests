@@ -39,7 +39,7 @@ test "the clash that's named is the first in the file, and not in the person's l
 }
 
 test "a long shift makes alternatives of all that it spans, unless it's ruled out itself" {
-  roster = roster_of(["12:00-13:00", "9:00-10:00", "8:00-15:00", "15:00-16:00", "7:00-8:30"])
+  roster = roster_of(["12:00-13:00", "9:00-10:00", "8:00-15:00", "15:00-16:00", "07:00-8:30"])
   ann = request("Ann", [4], [0, 1, 3, 2])
   expect grouped(roster, ann) == [[0, 1, 2], [3]]
   expect grouped(roster, Volunteer { ..ann, works: [4], offers: [] }) == [[0], [1], [3]]

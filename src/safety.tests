@@ -59,7 +59,7 @@ test "a swap has to link up, and can't rely on another" {
 
 // Ann gives up her offers, in order, for vacant places on these shifts.
 fn passes_with_times(ann: Volunteer, taken: [ShiftId]) -> Bool {
-  hours = ["6:00-7:00", "7:00-8:00", "7:30-9:00", "9:00-12:00", "11:00-14:00", "13:00-16:00"]
+  hours = ["06:00-07:00", "07:00-8:00", "07:30-9:00", "9:00-12:00", "11:00-14:00", "13:00-16:00"]
   shifts = hours.map(span => Shift { ..timed_shift("2027-03-09 {span}"), places: 3, minimum: 0 })
   swaps = List.filled_by(taken.size, at => Swap {
     moves: [Move { volunteer: 0, from: ann.offers[at], to: taken[at] }],

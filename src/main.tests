@@ -812,6 +812,68 @@ test "two people are never shown as one Sam P., and the coordinator is told" wit
   })
 }
 
+test "initials of different alphabets or cases don't tell two people apart" with scenarios {
+  typed = [
+    "Anna Bell", "Anna Волкова", "Maria Ivanova", "Maria lopez", "Иван Петров", "Иван Сидоров",
+    "Luc Evans", "Luc Émond", "bell hooks",
+  ]
+  shown = [
+    "Anna Bell", "Anna Волкова", "Maria Ivanova", "Maria lopez", "Иван П.", "Иван С.", "Luc E.",
+    "Luc É.", "bell h.",
+  ]
+  input = "shift: Mon sorting\n  places: 9\n"
+    + typed.map(name => "\nvolunteer: {name}\n  offers: Mon sorting\n").join("")
+  stdout = "Shift swaps\nNo trade is possible this time.\n\nUnmet requests\n"
+    + shown.map(name => "  {name} keeps Mon sorting.\n    No replacement was listed.\n").join("")
+  stderr = """
+    swap-rings: "Anna Bell" is shown in full, since "Anna B." fits someone else too
+    swap-rings: "Anna Волкова" is shown in full, since "Anna В." fits someone else too
+    swap-rings: "Maria Ivanova" is shown in full, since "Maria I." fits someone else too
+    swap-rings: "Maria lopez" is shown in full, since "Maria l." fits someone else too
+
+    """
+  with_tool(() => {
+    expect run_command("--text --short-names", input: input) == CommandResult { stdout, stderr }
+  })
+}
+
+test "a namesake who offers nothing counts, but isn't shown or named" with scenarios {
+  input = """
+    shift: Mon sorting
+      places: 3
+
+    shift: Tue van
+      places: 1
+
+    volunteer: Sam Price
+      offers: Mon sorting
+      accepts: Tue van
+
+    volunteer: Rosa Smith
+      offers: Tue van
+      accepts: Mon sorting
+
+    volunteer: Sam Patel
+      works: Mon sorting
+
+    volunteer: Rosa Okafor
+      works: Mon sorting
+    """
+  stdout = """
+    Shift swaps
+    2 of 2 volunteers can move, in 1 ring.
+
+    Ring 1
+      Sam Price gives up Mon sorting and takes Rosa S.'s place on Tue van.
+      Rosa S. gives up Tue van and takes Sam Price's place on Mon sorting.
+
+    """
+  stderr = `swap-rings: "Sam Price" is shown in full, since "Sam P." fits someone else too` + "\n"
+  with_tool(() => {
+    expect run_command("--text --short-names", input: input) == CommandResult { stdout, stderr }
+  })
+}
+
 test "the help describes --short-names" with scenarios {
   with_tool(() => {
     line = run_command("--help").stdout.lines().first_where(line => line.contains("--short-names"))

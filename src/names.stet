@@ -14,18 +14,37 @@ fn initial(word: Str) -> Text? {
   if spelling.visible(typed) == seen { typed } else { seen }
 }
 
-// The first word and the last initial, or the whole name if no later word has an initial.
-pub fn short(name: Str) -> Text {
+// The first word and the last initial, or none if no later word has an initial.
+fn parts(name: Str) -> (Text, Text)? {
   words = unicode.words(name).filter(word => not spelling.visible(word).is_empty())
-  [first, ..] = words else return name
-  last = words[1..].filter_map(word => initial(word)).last() else return name
+  [first, ..] = words else return none
+  (first, try words[1..].filter_map(word => initial(word)).last())
+}
+
+pub fn short(name: Str) -> Text {
+  (first, last) = parts(name) else return name
   "{first} {last}."
 }
 
-// The person is on the notice, and the key is that of their full or their short name.
+// The key of a name's first word, and how its initial is written.
+data Form { first_word: Text, alphabet: Text, case: unicode.Category }
+
+fn form_of(name: Str) -> Form? {
+  (first, last) = try parts(name)
+  letter = spelling.visible(last).chars.first() else panic("an initial has a letter that shows")
+
+  // A letter such as ʻ or ʿ is in no one alphabet, so it shares none with another letter.
+  script = unicode.script(letter)
+  alphabet: Text = if script == :common { "{letter}" } else { script.name }
+  Form { first_word: spelling.key(first), alphabet, case: unicode.category(letter) }
+}
+
+// The name's key, in which a variant such as the full-width Ｂ is the plain letter.
+fn plain_key(name: Str) -> Text { unicode.nfkd(spelling.key(name)) }
+
+// The key is that of the person's full or their short name.
 spec fn answers_to(person: Volunteer, key: Str) -> Bool {
-  person.offers.size > 0
-    and (spelling.key(person.name) == key or spelling.key(short(person.name)) == key)
+  plain_key(person.name) == key or plain_key(short(person.name)) == key
 }
 
 // How many people on the notice each key could mean.
@@ -49,9 +68,21 @@ fn count_bearers(people: [Volunteer]) -> Map<Text, Int> {
   bearers
 }
 
+// The names have the same first word, and initials that differ in alphabet or in case. Those can
+// look alike, as B and the Cyrillic В do, or I and l.
+spec fn have_unlike_initials(name: Str, other: Str) -> Bool {
+  form_of(name) is some(a)
+    and form_of(other) is some(b)
+    and a.first_word == b.first_word
+    and (a.alphabet != b.alphabet or a.case != b.case)
+}
+
+// Everyone who's listed counts, whether or not they offer a shift.
 spec fn has_namesake(people: [Volunteer], id: Int) -> Bool {
   any other in 0..people.size {
-    other != id and answers_to(people[other], spelling.key(short(people[id].name)))
+    other != id
+      and (answers_to(people[other], plain_key(short(people[id].name)))
+        or have_unlike_initials(people[id].name, people[other].name))
   }
 }
 
@@ -77,7 +108,7 @@ pub fn shorten(edit roster: Roster) -> List<Text> {
     roster.volunteers[id] == Volunteer { ..was, name: roster.volunteers[id].name }
   }
 
-  // Everyone on the notice gets their own short name, unless they have a namesake there.
+  // Everyone on the notice gets their own short name, unless they have a namesake.
   claim every id, was in old roster.volunteers {
     if was.offers.size > 0 {
       roster.volunteers[id].name

@@ -84,11 +84,88 @@ test "nobody is given a name that someone else has in the file" {
   expect shortened(typed) == (typed, typed)
 }
 
-test "a namesake who offers nothing doesn't put a full name on the notice" {
-  volunteers: List<Volunteer> = [request("Sam Price", [], [1]), request("Sam Patel", [0], [1])]
-  var roster = Roster { shifts: [tight_shift("Mon"), tight_shift("Tue")], volunteers }
-  expect shorten(edit roster) == []
-  expect roster.volunteers[1].name == "Sam P."
+// Surnames, described by hand and not by Unicode's tables. An empty letter means no initial.
+table Surname | typed: Str       | letter: Str | alphabet: Str | case: Str {
+  bell        | "Bell"           | "B"         | "Latin"       | "upper"
+  brown       | "van Brown"      | "B"         | "Latin"       | "upper"
+  wide_b      | "Ｂest"          | "B"         | "Latin"       | "upper"
+  evans       | "Evans"          | "E"         | "Latin"       | "upper"
+  evrard      | "Évrard"         | "É"         | "Latin"       | "upper"
+  emond       | "E\u{301}mond"   | "É"         | "Latin"       | "upper"
+  ivanova     | "\u{200b}Ivanov" | "I"         | "Latin"       | "upper"
+  lopez       | "lopez"          | "l"         | "Latin"       | "lower"
+  hooks       | "hooks"          | "h"         | "Latin"       | "lower"
+  volkova     | "Волкова"        | "В"         | "Cyrillic"    | "upper"
+  petrov      | "Петров"         | "П"         | "Cyrillic"    | "upper"
+  sidorov     | "сидоров"        | "с"         | "Cyrillic"    | "lower"
+  vlachos     | "Βλάχος"         | "Β"         | "Greek"       | "upper"
+  haddad      | "حداد"           | "ح"         | "Arabic"      | "none"
+  karimi      | "کریمی"          | "ک"         | "Arabic"      | "none"
+  yamada      | "山田"           | "山"        | "Han"         | "none"
+  rikimaru    | "力丸"           | "力"        | "Han"         | "none"
+  kato        | "カトウ"         | "カ"        | "Katakana"    | "none"
+  abbas       | "ʻAbbas"         | "ʻ"         | "none"        | "none"
+  umar        | "ʿUmar"          | "ʿ"         | "none"        | "none"
+  note        | "(van)"          | ""          | "none"        | "none"
+}
+
+table FirstWord | typed: Str     | word: Str {
+  anna          | "Anna"         | "anna"
+  pasted        | "an\u{200b}na" | "anna"
+  cyrillic      | "Иван"         | "иван"
+}
+
+data Listed { first: FirstWord, last: Surname, has_offer: Bool }
+
+fn are_namesakes(a: Listed, b: Listed) -> Bool {
+  (x, y) = (a.last, b.last)
+  is_one_alphabet = x.alphabet == y.alphabet and x.alphabet != "none"
+  a.first.word == b.first.word
+    and x.letter != ""
+    and y.letter != ""
+    and not (x.letter != y.letter and is_one_alphabet and x.case == y.case)
+}
+
+fn expect_only_namesakes_in_full(people: [Listed]) {
+  volunteers = List.filled_by(people.size, id => {
+    person = people[id]
+    request(
+      "{person.first.typed} {person.last.typed} {id}",
+      if person.has_offer { [0] } else { [] },
+      [],
+    )
+  })
+
+  var roster = Roster { shifts: [tight_shift("Mon")], volunteers }, told = List<Text>()
+  kept = shorten(edit roster)
+  for id, person in people {
+    if not person.has_offer { continue }
+    full = volunteers[id].name
+    is_namesake = any other in 0..people.size {
+      other != id and are_namesakes(person, people[other])
+    }
+
+    expect roster.volunteers[id].name == if is_namesake { full } else { short(full) }
+    if is_namesake { told.push(full) }
+  }
+
+  expect kept == told
+}
+
+test "two initials tell people apart only as different letters of one alphabet and case" {
+  anna = Listed { first: :anna, last: each(Surname.all), has_offer: true }
+  other = Listed {
+    first: each(FirstWord.all),
+    last: each(Surname.all),
+    has_offer: each(true, false),
+  }
+
+  expect_only_namesakes_in_full([anna, other])
+  expect_only_namesakes_in_full([other, anna])
+}
+
+test "in any list, just those who have a namesake keep their full names" (people: List<Listed>) {
+  expect_only_namesakes_in_full(people)
 }
 
 test "short names change neither who trades what nor why a request is unmet" {

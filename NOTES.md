@@ -1,12 +1,7 @@
 # Notes
 
 ## Open questions
-- **How should `--short-names` show two people who'd get the same short name?** The ticket makes both
-  Sam Patel and Sam Price `Sam P.`, but then neither could tell which arrow is theirs, which breaks
-  rules 6 and 11. For now they keep their full names, and the coordinator is told. More letters, as
-  in `Sam Pa.` and `Sam Pr.`, would often hide more.
-- **Should a namesake who offers nothing count too?** For now they don't, since they aren't on the
-  notice, and needn't be in the file. So they may see a `Sam P.` who is someone else.
+None.
 
 ## Rules that must always hold
 1. If I give up a shift, it's one that I offered, and I get exactly one in return, which I accepted
@@ -27,6 +22,9 @@
 13. Without `--short-names`, every name is shown in full, and the option's rules change no byte of
     the notice or the text.
 14. Everything on the notice lies within the printed sheet's width.
+15. `--short-names` never shortens a name to one that could be another listed volunteer's, even if
+    they offer nothing. After the same first word, initials tell two people apart only if they're
+    different letters of the same alphabet, in the same case.
 
 ## Other rules
 - A volunteer may offer several shifts, but has one list of replacements, and any of those may
@@ -82,9 +80,12 @@
 - Characters that don't show, such as a zero-width space, are ignored when the file is read and
   names or skills are compared. A name keeps them when it's drawn. Outside a comment, a mark that
   changes the direction of text is refused as a control character.
-- With `--short-names`, a volunteer is shown by their first word and an initial, as in `Amara O.`,
-  unless that's also the short or full name of someone else who offers a shift. Those are compared
-  as any names are, so `Sam P.` and `sam p.` are the same, but `Luc E.` and `Luc É.` aren't.
+- With `--short-names`, first words are compared as any names are, so `Sam` and `sam` are the same.
+  A name is also kept in full if its short form is another listed volunteer's full name. Someone
+  who's typed as `Sam P.` has nothing more to show, so they get no message.
+- An initial's alphabet is its Unicode script, so Han and Katakana differ. A letter of no one script,
+  such as `ʻ`, shares an alphabet with no other letter. A variant such as the full-width `Ｂ` is the
+  same letter as `B`. Letters that have no case, as in Arabic, count as being in the same case.
 - Characters that don't show never count as a word or hide a word's first letter. An initial is all
   that a reader sees as one letter, such as `श्री` in `श्रीवास्तव`.
 - A skill is shown as it's first typed in a `needs` line, whatever its case or apostrophes in later

@@ -124,11 +124,23 @@ name in them. Messages about mistakes keep full names.
 **The program can't know which word is a surname.** `Sam Patel Jr` is `Sam J.`, and
 `Sam Patel (van driver)` is `Sam d.` If a surname is written first, it's shown whole.
 
-**People who would look the same keep their full names.** If Sam Patel and Sam Price both offer a
-shift, neither could tell which `Sam P.` is meant. So both are shown in full, and a message on
-standard error names each of them, although the run still succeeds. To hide those names too, give
-one of them another first word, as in `Sammy Price`. Someone who offers no shift isn't on the notice,
-and doesn't count.
+**Namesakes keep their full names.** If two people have the same first word and each has an initial,
+those tell them apart only if they're different letters of the same alphabet, in the same case.
+
+| In the file | Shown as |
+|-|-|
+| `Luc Evans` and `Luc Émond` | `Luc E.` and `Luc É.` |
+| `Sam Patel` and `Sam Price` | in full, since the letter is the same |
+| `Anna Bell` and `Anna Волкова` | in full, since the alphabets differ |
+| `Maria Ivanova` and `Maria lopez` | in full, since the cases differ |
+
+A message on standard error names each person whose name is kept in full, although the run still
+succeeds. To hide those names too, give one of them another first word, as in `Sammy Price`. Every
+listed volunteer counts as a possible namesake. One who offers no shift still isn't shown, and gets
+no message about a short name.
+
+**Other look-alikes aren't caught,** such as the first words `Ian` and `lan`, or one first word that's
+typed in two alphabets. Nor is a namesake who isn't in the file.
 
 ## How sure it is
 
@@ -165,10 +177,10 @@ shift was found is refused.
 
 **Proved,** of the step that shortens names:
 - It changes nothing but volunteers' names.
-- Everyone who offers a shift gets their short name, unless it's also the short or full name of
-  someone else who offers one. Then they keep their full name.
-- If everyone who offers a shift had a differently spelled name, they still do. Such names can still
-  look alike, as `Maria I.` and `Maria l.` do on the notice, and the program doesn't catch that.
+- Everyone who offers a shift gets their short name, unless another listed volunteer has that as
+  their short or full name, or has the same first word and an initial of another alphabet or case.
+  Then they keep their full name.
+- If everyone who offers a shift had a differently spelled name, they still do.
 
 **Where the proofs stop.** They begin with the shifts and volunteers as they were read, so they know
 nothing of a shift that's left out of `works`, or of a mistyped time or skill. They end before the
@@ -197,7 +209,8 @@ plan is put into words and pictures, and they don't say that a run finishes.
   each has to fill its sheets' width and be there from top to bottom. No printer was tried.
 - The plain text, whose trades, times and reasons are compared with the plan line by line.
 - What a name's short form is, and that `--short-names` puts it on the notice and in the text.
-- Which spellings count as one name, and the message about names that are kept in full.
+- Which spellings count as one name, which letter, alphabet and case an initial has, and the message
+  about names that are kept in full.
 - That `--short-names` gives the same trades and reasons, which is tried on 300 random rosters.
 - That a failed save leaves the old file, and that `-o` never replaces the input, even through a
   link or `<`. It can't tell where a pipe's text came from, so `cat week.txt | tmp/main -o week.txt`

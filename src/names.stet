@@ -47,7 +47,7 @@ spec fn answers_to(person: Volunteer, key: Str) -> Bool {
   plain_key(person.name) == key or plain_key(short(person.name)) == key
 }
 
-// How many people on the notice each key could mean.
+// How many people each key could mean.
 fn count_bearers(people: [Volunteer]) -> Map<Text, Int> {
   claim every key: Text {
     (result.get(key) else 0) == people.count(person => answers_to(person, key))
@@ -59,13 +59,32 @@ fn count_bearers(people: [Volunteer]) -> Map<Text, Int> {
       (bearers.get(key) else 0) == people[..at].count(other => answers_to(other, key))
     }
 
-    if person.offers.is_empty() { continue }
-    (full, brief) = (spelling.key(person.name), spelling.key(short(person.name)))
+    (full, brief) = (plain_key(person.name), plain_key(short(person.name)))
     bearers.increment(full)
     if brief != full { bearers.increment(brief) }
   }
 
   bearers
+}
+
+// The forms that people's names have, for each first word.
+fn group_forms(people: [Volunteer]) -> Map<Text, Set<Form>> {
+  claim every word: Text, form: Form {
+    (result.get(word) is some(group) and group.has(form))
+      == (form.first_word == word and people.any(person => form_of(person.name) == form))
+  }
+
+  var forms = Map<Text, Set<Form>>()
+  for at, person in people {
+    invariant every word: Text, form: Form {
+      (forms.get(word) is some(group) and group.has(form))
+        == (form.first_word == word and people[..at].any(other => form_of(other.name) == form))
+    }
+
+    if form_of(person.name) is some(form) { forms.get_or_insert(form.first_word, Set()).add(form) }
+  }
+
+  forms
 }
 
 // The names have the same first word, and initials that differ in alphabet or in case. Those can
@@ -86,6 +105,38 @@ spec fn has_namesake(people: [Volunteer], id: Int) -> Bool {
   }
 }
 
+// Whether each person has a namesake, without comparing every pair.
+fn find_namesakes(people: [Volunteer]) -> List<Bool> {
+  claim result.size == people.size
+  claim every id in 0..people.size { result[id] == has_namesake(people, id) }
+
+  (bearers, forms) = (count_bearers(people), group_forms(people))
+  var found = List<Bool>()
+  for id, person in people {
+    invariant found.size == id and every done in 0..id { found[done] == has_namesake(people, done) }
+
+    is_shared = bearers[plain_key(short(person.name))] > 1
+    is_mixed = form_of(person.name) is some(own) and forms[own.first_word].any(form => form != own)
+    prove is_shared == any other in 0..people.size {
+      other != id and answers_to(people[other], plain_key(short(person.name)))
+    }
+
+    prove every other in people {
+      if form_of(other.name) is some(form) {
+        forms.get(form.first_word) is some(group) and group.has(form)
+      }
+    }
+
+    prove is_mixed == any other in 0..people.size {
+      other != id and have_unlike_initials(person.name, people[other].name)
+    }
+
+    found.push(is_shared or is_mixed)
+  }
+
+  found
+}
+
 // No two people on the notice have the same name.
 spec fn are_told_apart(people: [Volunteer]) -> Bool {
   every a, first in people {
@@ -97,9 +148,9 @@ spec fn are_told_apart(people: [Volunteer]) -> Bool {
   }
 }
 
-// Shortens each volunteer's name, unless it would then also fit someone else on the notice, since
-// neither could tell which trade is theirs. Returns the names that are kept in full for that
-// reason.
+// Shortens each volunteer's name, unless it could then be taken for someone else's, since neither
+// could tell whose trade it is. Returns the names that are kept in full for that reason. Someone
+// who offers nothing isn't shown, so their name is left alone.
 pub fn shorten(edit roster: Roster) -> List<Text> {
   // Nothing changes but volunteers' names.
   claim roster.title == old roster.title and roster.shifts == old roster.shifts
@@ -119,12 +170,12 @@ pub fn shorten(edit roster: Roster) -> List<Text> {
   // Two people never come to look like one.
   claim if are_told_apart(old roster.volunteers) { are_told_apart(roster.volunteers) }
 
-  bearers = count_bearers(roster.volunteers)
+  is_namesake = find_namesakes(roster.volunteers)
   var kept = List<Text>()
-  for edit person in roster.volunteers {
+  for id, edit person in roster.volunteers {
     if person.offers.is_empty() { continue }
     brief = short(person.name)
-    if bearers[spelling.key(brief)] == 1 {
+    if not is_namesake[id] {
       person.name = brief
     } else if brief != person.name {
       kept.push(person.name)

@@ -874,6 +874,39 @@ test "a namesake who offers nothing counts, but isn't shown or named" with scena
   })
 }
 
+test "when Ben's offers line is forgotten, the coordinator is told" with scenarios {
+  input = """
+    shift: Tue desk
+      places: 3
+      minimum: 1
+
+    shift: Sat stall
+      places: 3
+      vacant: 2
+
+    volunteer: Ann
+      offers: Tue desk
+      accepts: Sat stall
+
+    volunteer: Ben
+      works: Tue desk
+      accepts: Sat stall
+    """
+  stdout = """
+    Shift swaps
+    1 of 1 volunteer can move, in 1 chain.
+
+    Chain 1
+      Ann gives up Tue desk and takes a vacant place on Sat stall.
+      A place on Tue desk is left empty.
+
+    """
+  with_tool(() => {
+    expect run_command("--text", input: input)
+      == CommandResult { stdout, stderr: "swap-rings: Ben accepts shifts but offers none\n" }
+  })
+}
+
 test "the help describes --short-names" with scenarios {
   with_tool(() => {
     line = run_command("--help").stdout.lines().first_where(line => line.contains("--short-names"))

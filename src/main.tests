@@ -907,6 +907,45 @@ test "when Ben's offers line is forgotten, the coordinator is told" with scenari
   })
 }
 
+// The lines that may be under a volunteer's name.
+table Request  | lines: Str                      | is_offer: Bool | is_wish: Bool {
+  nothing      | ""                              | false          | false
+  only_works   | "works: A\naccepts: ,"          | false          | false
+  only_offers  | "offers: A"                     | true           | false
+  both         | "offers: A\naccepts: B"         | true           | true
+  only_accepts | "accepts: B, C"                 | false          | true
+  blank_offer  | "works: A\noffers:\naccepts: B" | false          | true
+  commented    | "# offers: A\naccepts: C"       | false          | true
+}
+
+test "everyone who asks for anything is either shown or warned about" with scenarios {
+  shifts: Text =
+    "shift: A\nplaces: 3\nminimum: 2\nshift: B\nplaces: 1\nvacant: 1\nshift: C\nplaces: 1\n"
+  people = [("Zoe", each(Request.all)), ("Ben", each(Request.all)), ("Иван", Request.only_accepts)]
+  var input = copy shifts, without_them = copy shifts, stderr = ""
+  for (first, request) in people {
+    name = "{first} \"Jo\" Smith"
+    input.add("volunteer: {name}\n{request.lines}\n")
+    if request.is_offer {
+      without_them.add("volunteer: {name}\n{request.lines}\n")
+    } else if request.is_wish {
+      stderr.add("swap-rings: {name} accepts shifts but offers none\n")
+    }
+  }
+
+  with_tool(() => {
+    for options in ["", "--text", "--short-names"] {
+      stdout = run_command(options, input: without_them).stdout
+      expect run_command(options, input: input) == CommandResult { stdout, stderr }
+      for (first, request) in people { expect stdout.contains(first) == request.is_offer }
+    }
+
+    // A refused file gets only its mistake.
+    expect run_command("", input: input + "shift: D")
+      == refusal("line {input.lines().size + 1}: D needs a \"places\" line")
+  })
+}
+
 test "the help describes --short-names" with scenarios {
   with_tool(() => {
     line = run_command("--help").stdout.lines().first_where(line => line.contains("--short-names"))

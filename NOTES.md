@@ -51,8 +51,10 @@ None.
   ring or chain twice.
 - Rings are numbered before chains, the longest first. The notice puts each where it first fits.
 - Someone who trades only some of their offers is both on an arrow and in the panel.
-- A volunteer with no offer is only counted among the people on the shifts that they work. One with
-  no replacement is listed as unmet.
+- A volunteer with no offer isn't in the notice's count, but is among the people on the shifts that
+  they work. One with an offer and no replacement is listed as unmet.
+- The messages about people who accept shifts but offer none are in the file's order, and have full
+  names even with `--short-names`. They come before any about short names.
 - In `skills` and `needs`, a bracket is only closed by one of its own kind, later on the same line.
   One that's never closed is fine if no comma follows it. A `＃` never begins a comment.
 - Skills are only asked of people who join a shift, and not of those who stay on it.

@@ -68,6 +68,9 @@ Lists have commas between their items. Case and indentation don't matter, and `'
 as the same, so `O'Brien` and `O’Brien` are one name. Each name is shown as it's typed on its own
 `shift` or `volunteer` line. People who aren't trading needn't be listed.
 
+Someone who accepts a shift but offers none isn't on the notice. Their `offers` line may have been
+forgotten, so a message on standard error names each of them, although the run still succeeds.
+
 A note needs a comment line of its own. So a `skills` or `needs` line is refused if it has a `#`, a
 full-width `＃`, or a comma after a `(` or `[` that hasn't been closed yet. `first aid (level 2)` is
 one skill, and a title or a name may have a `#`, as in `Van #2`. **Any other note on those lines is
@@ -208,6 +211,7 @@ plan is put into words and pictures, and they don't say that a run finishes.
 - Printing. Chromium prints short and tall notices to PDF, on A4 and Letter either way round, and
   each has to fill its sheets' width and be there from top to bottom. No printer was tried.
 - The plain text, whose trades, times and reasons are compared with the plan line by line.
+- That everyone who accepts a shift is either shown or named in a message.
 - What a name's short form is, and that `--short-names` puts it on the notice and in the text.
 - Which spellings count as one name, which letter, alphabet and case an initial has, and the message
   about names that are kept in full.

@@ -279,6 +279,66 @@ test "an afternoon that's typed as 1:00-4:00 doesn't put Ann in two places" with
   })
 }
 
+test "an unclear end is reported before a note further down" with scenarios {
+  input = """
+    shift: Mon desk
+      when: 2027-03-08 8:00-9:30
+      places: 2
+
+    shift: Mon bakery run
+      when: 2027-03-08 05:00-7:59
+      places: 2
+      needs: driving [manual, not automatic
+    """
+  with_tool(() => {
+    expect run_command("--text", input: input) == refusal(
+      "line 6: the clock has 24 hours, so write 7:59 as 19:59 if it's after noon, or as 07:59 if "
+        + "it's before"
+    )
+  })
+}
+
+test "8:00, 01:00 and brackets with no comma in them are read as they're typed" with scenarios {
+  input = """
+    shift: Mon desk
+      when: 2027-03-08 8:00-9:30
+      places: 2
+      minimum: 1
+
+    shift: Tue night van
+      when: 2027-03-09 01:00-04:00
+      places: 2
+      vacant: 1
+      needs: first aid (level 2), driving
+
+    volunteer: Ann
+      skills: first aid (level 2), lifting [light], driving
+      offers: Mon desk
+      accepts: Tue night van
+
+    volunteer: Ben
+      skills: first aid (level 2), driving (lapsed)
+      offers: Mon desk
+      accepts: Tue night van
+    """
+  stdout = """
+    Shift swaps
+    1 of 2 volunteers can move, in 1 chain.
+
+    Chain 1
+      Ann gives up Mon desk and takes a vacant place on Tue night van (Tue 9 Mar, 01:00-04:00).
+      A place on Mon desk is left empty.
+
+    Unmet requests
+      Ben keeps Mon desk.
+        Tue night van needs driving.
+
+    """
+  with_tool(() => {
+    expect run_command("--text", input: input) == CommandResult { stdout }
+  })
+}
+
 test "a shift with no time is reported before a wrong time further down" with scenarios {
   input = """
     shift: Mon desk

@@ -21,6 +21,7 @@ fn parts(name: Str) -> (Text, Text)? {
   (first, try words[1..].filter_map(word => initial(word)).last())
 }
 
+// The whole name if it has no initial.
 pub fn short(name: Str) -> Text {
   (first, last) = parts(name) else return name
   "{first} {last}."
@@ -117,6 +118,8 @@ fn find_namesakes(people: [Volunteer]) -> List<Bool> {
 
     is_shared = bearers[plain_key(short(person.name))] > 1
     is_mixed = form_of(person.name) is some(own) and forms[own.first_word].any(form => form != own)
+
+    // Each of those is one half of has_namesake, since everyone was counted and grouped.
     prove is_shared == any other in 0..people.size {
       other != id and answers_to(people[other], plain_key(short(person.name)))
     }

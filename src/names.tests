@@ -76,6 +76,12 @@ test "short names are compared as any names are" {
   for pair in pairs { expect shortened(pair) == (pair, pair) }
 }
 
+test "a full-width first word is the plain one just if the initials are the same letter" {
+  typed: List<Text> = ["Ｓam Patel", "Sam Price"]
+  expect shortened(typed) == (typed, typed)
+  expect shortened(["Ｓam Patel", "Sam Петров"]) == (["Ｓam P.", "Sam П."], [])
+}
+
 test "nobody is given a name that someone else has in the file" {
   expect shortened(["Sam Patel", "Sam P."]) == (["Sam Patel", "Sam P."], ["Sam Patel"])
 

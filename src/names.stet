@@ -3,6 +3,8 @@ import unicode
 import ./roster { Roster, Volunteer }
 import ./spelling
 
+part proofs/names
+
 // The letter that the word begins with, and its accents.
 fn initial(word: Str) -> Text? {
   shown = spelling.visible(word)
@@ -27,114 +29,104 @@ pub fn short(name: Str) -> Text {
   "{first} {last}."
 }
 
-// The key of a name's first word, and how its initial is written.
-data Form { first_word: Text, alphabet: Text, case: unicode.Category }
+// A key for how a whole name looks. It matches more than `spelling.key` does, since a variant such
+// as the full-width Ｂ makes another name in the file, but is the same letter to a reader.
+fn look_key(name: Str) -> Text { unicode.nfkd(spelling.key(name)) }
 
-fn form_of(name: Str) -> Form? {
+// All that a short name shows, apart from which letter its initial is. The first word only says
+// whose initials to compare, so it matches as names in the file do, by `spelling.key`.
+data Pattern { first_word: Text, alphabet: Text, case: unicode.Category }
+
+// Returns none if the name has no initial.
+fn pattern_of(name: Str) -> Pattern? {
   (first, last) = try parts(name)
   letter = spelling.visible(last).chars.first() else panic("an initial has a letter that shows")
 
   // A letter such as ʻ or ʿ is in no one alphabet, so it shares none with another letter.
   script = unicode.script(letter)
   alphabet: Text = if script == :common { "{letter}" } else { script.name }
-  Form { first_word: spelling.key(first), alphabet, case: unicode.category(letter) }
+  Pattern { first_word: spelling.key(first), alphabet, case: unicode.category(letter) }
 }
 
-// The name's key, in which a variant such as the full-width Ｂ is the plain letter.
-fn plain_key(name: Str) -> Text { unicode.nfkd(spelling.key(name)) }
-
-// The key is that of the person's full or their short name.
-spec fn answers_to(person: Volunteer, key: Str) -> Bool {
-  plain_key(person.name) == key or plain_key(short(person.name)) == key
-}
-
-// How many people each key could mean.
-fn count_bearers(people: [Volunteer]) -> Map<Text, Int> {
-  claim every key: Text {
-    (result.get(key) else 0) == people.count(person => answers_to(person, key))
-  }
-
-  var bearers = Map<Text, Int>()
-  for at, person in people {
-    invariant every key: Text {
-      (bearers.get(key) else 0) == people[..at].count(other => answers_to(other, key))
-    }
-
-    (full, brief) = (plain_key(person.name), plain_key(short(person.name)))
-    bearers.increment(full)
-    if brief != full { bearers.increment(brief) }
-  }
-
-  bearers
-}
-
-// The forms that people's names have, for each first word.
-fn group_forms(people: [Volunteer]) -> Map<Text, Set<Form>> {
-  claim every word: Text, form: Form {
-    (result.get(word) is some(group) and group.has(form))
-      == (form.first_word == word and people.any(person => form_of(person.name) == form))
-  }
-
-  var forms = Map<Text, Set<Form>>()
-  for at, person in people {
-    invariant every word: Text, form: Form {
-      (forms.get(word) is some(group) and group.has(form))
-        == (form.first_word == word and people[..at].any(other => form_of(other.name) == form))
-    }
-
-    if form_of(person.name) is some(form) { forms.get_or_insert(form.first_word, Set()).add(form) }
-  }
-
-  forms
+// The name's short form looks just like the other name, in full or in short.
+spec fn shortens_to(name: Str, other: Str) -> Bool {
+  look_key(short(name)) == look_key(other) or look_key(short(name)) == look_key(short(other))
 }
 
 // The names have the same first word, and initials that differ in alphabet or in case. Those can
 // look alike, as B and the Cyrillic В do, or I and l.
-spec fn have_unlike_initials(name: Str, other: Str) -> Bool {
-  form_of(name) is some(a)
-    and form_of(other) is some(b)
+spec fn have_confusable_initials(name: Str, other: Str) -> Bool {
+  pattern_of(name) is some(a)
+    and pattern_of(other) is some(b)
     and a.first_word == b.first_word
     and (a.alphabet != b.alphabet or a.case != b.case)
 }
 
-// Everyone who's listed counts, whether or not they offer a shift.
+// A namesake is someone else for whom the person's short name could be taken. Everyone who's listed
+// counts, whether or not they offer a shift.
 spec fn has_namesake(people: [Volunteer], id: Int) -> Bool {
   any other in 0..people.size {
     other != id
-      and (answers_to(people[other], plain_key(short(people[id].name)))
-        or have_unlike_initials(people[id].name, people[other].name))
+      and (shortens_to(people[id].name, people[other].name)
+        or have_confusable_initials(people[id].name, people[other].name))
   }
 }
 
-// Whether each person has a namesake, without comparing every pair.
+// What one name can have in common with another. Counting the people who have each of these finds
+// the namesakes without comparing every pair.
+type Feature =
+  | look(Text)        // The `look_key` of the full name, or of the short one.
+  | first_word(Text)  // A name only has this and a pattern if it has an initial.
+  | pattern(Pattern)
+
+spec fn has_feature(person: Volunteer, feature: Feature) -> Bool {
+  match feature {
+    :look(key) => look_key(person.name) == key or look_key(short(person.name)) == key
+    :first_word(word) => pattern_of(person.name)?.first_word == word
+    :pattern(pattern) => pattern_of(person.name) == pattern
+  }
+}
+
+// How many people have each feature.
+fn count_features(people: [Volunteer]) -> Map<Feature, Int> {
+  claim every feature: Feature {
+    (result.get(feature) else 0) == people.count(person => has_feature(person, feature))
+  }
+
+  var counts = Map<Feature, Int>()
+  for at, person in people {
+    invariant every feature: Feature {
+      (counts.get(feature) else 0) == people[..at].count(other => has_feature(other, feature))
+    }
+
+    (full, brief) = (look_key(person.name), look_key(short(person.name)))
+    if full != brief { counts.increment(:look(full)) }
+    counts.increment(:look(brief))
+    if pattern_of(person.name) is some(pattern) {
+      counts.increment(:first_word(pattern.first_word))
+      counts.increment(:pattern(pattern))
+    }
+  }
+
+  counts
+}
+
+// Whether each person has a namesake.
 fn find_namesakes(people: [Volunteer]) -> List<Bool> {
   claim result.size == people.size
   claim every id in 0..people.size { result[id] == has_namesake(people, id) }
 
-  (bearers, forms) = (count_bearers(people), group_forms(people))
+  counts = count_features(people)
   var found = List<Bool>()
   for id, person in people {
     invariant found.size == id and every done in 0..id { found[done] == has_namesake(people, done) }
 
-    is_shared = bearers[plain_key(short(person.name))] > 1
-    is_mixed = form_of(person.name) is some(own) and forms[own.first_word].any(form => form != own)
-
-    // Each of those is one half of has_namesake, since everyone was counted and grouped.
-    prove is_shared == any other in 0..people.size {
-      other != id and answers_to(people[other], plain_key(short(person.name)))
-    }
-
-    prove every other in people {
-      if form_of(other.name) is some(form) {
-        forms.get(form.first_word) is some(group) and group.has(form)
-      }
-    }
-
-    prove is_mixed == any other in 0..people.size {
-      other != id and have_unlike_initials(person.name, people[other].name)
-    }
-
-    found.push(is_shared or is_mixed)
+    // Someone else has the look of their short name, or has their first word in another pattern.
+    is_namesake = counts[:look(look_key(short(person.name)))] > 1
+      or (pattern_of(person.name) is some(own)
+        and counts[:first_word(own.first_word)] > counts[:pattern(own)])
+    prove is_namesake == has_namesake(people, id) by { counts_show_namesakes(people, id) }
+    found.push(is_namesake)
   }
 
   found

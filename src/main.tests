@@ -1,6 +1,8 @@
 // These tests run the real main on a simulated machine.
 import server/scenarios { CommandResult, check_all_or_nothing, read_file, run_command }
 
+with scenarios
+
 const week = """
   title: This week
   shift: Mon
@@ -55,11 +57,18 @@ const week_report = """
 
   """
 
+// Runs one command, on a machine with no files.
+fn run(arguments: Str, input: Str) -> CommandResult {
+  var outcome = CommandResult {}
+  scenarios.run(main, autostart: false, () => { outcome = run_command(arguments, input: input) })
+  outcome
+}
+
 fn with_tool(scene: fn()) {
   scenarios.run(main, autostart: false, files: [("in", week), ("old", "last week's")], scene)
 }
 
-test "reads a file or standard input, and prints or saves" with scenarios {
+test "reads a file or standard input, and prints or saves" {
   with_tool(() => {
     expect run_command("in --text") == CommandResult { stdout: week_report }
     expect run_command("--text", input: week) == CommandResult { stdout: week_report }
@@ -68,7 +77,7 @@ test "reads a file or standard input, and prints or saves" with scenarios {
   })
 }
 
-test "the output is an SVG notice unless text is asked for" with scenarios {
+test "the output is an SVG notice unless text is asked for" {
   with_tool(() => {
     image = run_command("in").stdout
     expect image.starts_with("<svg ") and image.ends_with("</svg>\n")
@@ -78,7 +87,7 @@ test "the output is an SVG notice unless text is asked for" with scenarios {
   })
 }
 
-test "a mistake is reported by its line, and nothing is saved" with scenarios {
+test "a mistake is reported by its line, and nothing is saved" {
   with_tool(() => {
     expect run_command("-o old", input: "\nshift: Mon")
       == CommandResult { exit_code: 1, stderr: "swap-rings: line 2: Mon needs a \"places\" line\n" }
@@ -108,20 +117,18 @@ fn refusal(message: Str) -> CommandResult {
   CommandResult { exit_code: 1, stderr: "swap-rings: {message}\n" }
 }
 
-test "when Ben's name is taken out, his skills don't put Ann on the van" with scenarios {
+test "when Ben's name is taken out, his skills don't put Ann on the van" {
   gap = each("# volunteer: Ben", "  ")
   input = three_shifts
     + "  accepts: Tue van\n{gap}\n  skills: driving\n  offers: Mon sorting\n  accepts: Tue van\n"
-  with_tool(() => {
-    expect run_command("--text", input: input) == refusal(
-      `line 17: "skills" belongs under a volunteer, but line 16 ended the section above, as a `
-        + "blank line or a commented-out name does. Put this line directly under its volunteer, "
-        + "or comment it out"
-    )
-  })
+  expect run("--text", input) == refusal(
+    `line 17: "skills" belongs under a volunteer, but line 16 ended the section above, as a `
+      + "blank line or a commented-out name does. Put this line directly under its volunteer, "
+      + "or comment it out"
+  )
 }
 
-test "other comments end nothing, and a whole section may be commented out" with scenarios {
+test "other comments end nothing, and a whole section may be commented out" {
   input = three_shifts + """
       # She is a new volunteer: ring first
       # accepts: Mon sorting
@@ -148,35 +155,29 @@ test "other comments end nothing, and a whole section may be commented out" with
         Tue van needs driving.
 
     """
-  with_tool(() => {
-    expect run_command("--text", input: input) == CommandResult { stdout }
-  })
+  expect run("--text", input) == CommandResult { stdout }
 }
 
-test "a note after a skill neither makes Ann a driver nor stops her being one" with scenarios {
+test "a note after a skill neither makes Ann a driver nor stops her being one" {
   skills = each("lifting # lapsed: first aid, driving", "driving # since May")
   input = three_shifts + "  accepts: Tue van\n  skills: {skills}\n"
-  with_tool(() => {
-    expect run_command("--text", input: input)
-      == refusal(`line 16: "skills" can't have a #, and a comment needs a line of its own`)
-  })
+  expect run("--text", input)
+    == refusal(`line 16: "skills" can't have a #, and a comment needs a line of its own`)
 }
 
-test "a note in brackets or after a full-width # doesn't make Ann a driver" with scenarios {
+test "a note in brackets or after a full-width # doesn't make Ann a driver" {
   (skills, fault) = each(
     ("lifting (lapsed: first aid, driving, forklift)", "a comma inside brackets"),
     ("lifting ＃ lapsed: first aid, driving", "a ＃"),
   )
   input = three_shifts + "  accepts: Tue van\n  skills: {skills}\n"
-  with_tool(() => {
-    expect run_command("--text", input: input) == refusal(
-      "line 16: \"skills\" can't have {fault}, and a note needs a comment line of its own, "
-        + "beginning with #"
-    )
-  })
+  expect run("--text", input) == refusal(
+    "line 16: \"skills\" can't have {fault}, and a note needs a comment line of its own, "
+      + "beginning with #"
+  )
 }
 
-test "a curly apostrophe doesn't lose a trade, and names are shown as typed" with scenarios {
+test "a curly apostrophe doesn't lose a trade, and names are shown as typed" {
   input = """
     shift: St Mary’s pantry
       places: 2
@@ -203,12 +204,10 @@ test "a curly apostrophe doesn't lose a trade, and names are shown as typed" wit
       Ben gives up Tue van and takes Ann O’Brien's place on St Mary’s pantry.
 
     """
-  with_tool(() => {
-    expect run_command("--text", input: input) == CommandResult { stdout }
-  })
+  expect run("--text", input) == CommandResult { stdout }
 }
 
-test "a file with no shifts is refused, and leaves the saved file alone" with scenarios {
+test "a file with no shifts is refused, and leaves the saved file alone" {
   empty = each("", "\u{feff}\r\n", "# shift: Mon\n# places: 1", "title: March", "volunteer: Ann")
   kept = "title: Week #2\n\nshift: Van #2\n  places: 2\n"
   scenarios.run(main, autostart: false, files: [("empty.txt", empty), ("kept.txt", kept)], () => {
@@ -225,14 +224,12 @@ test "a file with no shifts is refused, and leaves the saved file alone" with sc
   })
 }
 
-test "in a file with no shifts, a mistake on a line is reported instead" with scenarios {
-  with_tool(() => {
-    expect run_command("-o old", input: "volunteer: Ann\noffers: Mon")
-      == refusal(`line 2: there's no shift called "Mon"`)
-  })
+test "in a file with no shifts, a mistake on a line is reported instead" {
+  expect run("-o old", "volunteer: Ann\noffers: Mon")
+    == refusal(`line 2: there's no shift called "Mon"`)
 }
 
-test "a date that doesn't exist is refused on its line" with scenarios {
+test "a date that doesn't exist is refused on its line" {
   input = """
     shift: Sun desk
       when: 2027-02-28 09:00-12:00
@@ -242,15 +239,13 @@ test "a date that doesn't exist is refused on its line" with scenarios {
       when: 2027-02-29 09:00-12:00
       places: 2
     """
-  with_tool(() => {
-    expect run_command("--text", input: input) == refusal(
-      `line 6: "when" needs a real date, a start and a later end, as in `
-        + `"when: 2027-03-09 09:00-12:30"`
-    )
-  })
+  expect run("--text", input) == refusal(
+    `line 6: "when" needs a real date, a start and a later end, as in `
+      + `"when: 2027-03-09 09:00-12:30"`
+  )
 }
 
-test "an afternoon that's typed as 1:00-4:00 doesn't put Ann in two places" with scenarios {
+test "an afternoon that's typed as 1:00-4:00 doesn't put Ann in two places" {
   input = """
     shift: Mon desk
       when: 2027-03-08 09:00-12:00
@@ -271,15 +266,13 @@ test "an afternoon that's typed as 1:00-4:00 doesn't put Ann in two places" with
       offers: Mon desk
       accepts: Tue van
     """
-  with_tool(() => {
-    expect run_command("--text", input: input) == refusal(
-      "line 12: the clock has 24 hours, so write 1:00 as 13:00 if it's after noon, or as 01:00 if "
-        + "it's before"
-    )
-  })
+  expect run("--text", input) == refusal(
+    "line 12: the clock has 24 hours, so write 1:00 as 13:00 if it's after noon, or as 01:00 if "
+      + "it's before"
+  )
 }
 
-test "an unclear end is reported before a note further down" with scenarios {
+test "an unclear end is reported before a note further down" {
   input = """
     shift: Mon desk
       when: 2027-03-08 8:00-9:30
@@ -290,15 +283,13 @@ test "an unclear end is reported before a note further down" with scenarios {
       places: 2
       needs: driving [manual, not automatic
     """
-  with_tool(() => {
-    expect run_command("--text", input: input) == refusal(
-      "line 6: the clock has 24 hours, so write 7:59 as 19:59 if it's after noon, or as 07:59 if "
-        + "it's before"
-    )
-  })
+  expect run("--text", input) == refusal(
+    "line 6: the clock has 24 hours, so write 7:59 as 19:59 if it's after noon, or as 07:59 if "
+      + "it's before"
+  )
 }
 
-test "8:00, 01:00 and brackets with no comma in them are read as they're typed" with scenarios {
+test "8:00, 01:00 and brackets with no comma in them are read as they're typed" {
   input = """
     shift: Mon desk
       when: 2027-03-08 8:00-9:30
@@ -334,12 +325,10 @@ test "8:00, 01:00 and brackets with no comma in them are read as they're typed" 
         Tue night van needs driving.
 
     """
-  with_tool(() => {
-    expect run_command("--text", input: input) == CommandResult { stdout }
-  })
+  expect run("--text", input) == CommandResult { stdout }
 }
 
-test "a shift with no time is reported before a wrong time further down" with scenarios {
+test "a shift with no time is reported before a wrong time further down" {
   input = """
     shift: Mon desk
       when: 2027-03-08 09:00-12:00
@@ -352,13 +341,11 @@ test "a shift with no time is reported before a wrong time further down" with sc
       when: 2027-03-10 12:00-12:00
       places: 2
     """
-  with_tool(() => {
-    expect run_command("--text", input: input)
-      == refusal(`line 5: Tue van needs a "when" line, since another shift has one`)
-  })
+  expect run("--text", input)
+    == refusal(`line 5: Tue van needs a "when" line, since another shift has one`)
 }
 
-test "a shift is refused if more people work or offer it than are on it" with scenarios {
+test "a shift is refused if more people work or offer it than are on it" {
   input = """
     shift: Mon desk
       places: 1
@@ -374,13 +361,11 @@ test "a shift is refused if more people work or offer it than are on it" with sc
     volunteer: Ben
       offers: Tue van
     """
-  with_tool(() => {
-    expect run_command("--text", input: input)
-      == refusal("line 4: Tue van has 1 person on it, but 2 volunteers work or offer it")
-  })
+  expect run("--text", input)
+    == refusal("line 4: Tue van has 1 person on it, but 2 volunteers work or offer it")
 }
 
-test "a replacement may overlap a lone offer, but not a shift that's kept" with scenarios {
+test "a replacement may overlap a lone offer, but not a shift that's kept" {
   input = """
     shift: Mon sorting
       when: 2028-02-28 9:00 – 12:00
@@ -441,12 +426,10 @@ test "a replacement may overlap a lone offer, but not a shift that's kept" with 
         Tue van overlaps Tue desk.
 
     """
-  with_tool(() => {
-    expect run_command("--text", input: input) == CommandResult { stdout }
-  })
+  expect run("--text", input) == CommandResult { stdout }
 }
 
-test "with two offers, a replacement may not overlap even the one that's traded" with scenarios {
+test "with two offers, a replacement may not overlap even the one that's traded" {
   input = """
     shift: Mon van
       when: 2027-03-08 08:00-13:00
@@ -492,12 +475,10 @@ test "with two offers, a replacement may not overlap even the one that's traded"
         Mon kitchen needs food hygiene.
 
     """
-  with_tool(() => {
-    expect run_command("--text", input: input) == CommandResult { stdout }
-  })
+  expect run("--text", input) == CommandResult { stdout }
 }
 
-test "someone with two offers gets just one of two shifts that overlap" with scenarios {
+test "someone with two offers gets just one of two shifts that overlap" {
   input = """
     shift: Mon desk
       when: 2027-03-08 09:00-12:00
@@ -538,9 +519,7 @@ test "someone with two offers gets just one of two shifts that overlap" with sce
         Tue van overlaps Tue sorting.
 
     """
-  with_tool(() => {
-    expect run_command("--text", input: input) == CommandResult { stdout }
-  })
+  expect run("--text", input) == CommandResult { stdout }
 }
 
 const busy_saturday = """
@@ -577,7 +556,7 @@ const busy_saturday = """
     accepts: Mon desk
   """
 
-test "shifts that overlap through another are alternatives" with scenarios {
+test "shifts that overlap through another are alternatives" {
   input = busy_saturday
   stdout = """
     Shift swaps
@@ -593,12 +572,10 @@ test "shifts that overlap through another are alternatives" with scenarios {
         Sat pantry is an alternative to Sat sorting.
 
     """
-  with_tool(() => {
-    expect run_command("--text", input: input) == CommandResult { stdout }
-  })
+  expect run("--text", input) == CommandResult { stdout }
 }
 
-test "a shift that someone isn't qualified for doesn't link two others" with scenarios {
+test "a shift that someone isn't qualified for doesn't link two others" {
   input = busy_saturday.replace("  skills: driving\n", "")
   stdout = """
     Shift swaps
@@ -613,12 +590,10 @@ test "a shift that someone isn't qualified for doesn't link two others" with sce
       A place on Wed desk is left empty.
 
     """
-  with_tool(() => {
-    expect run_command("--text", input: input) == CommandResult { stdout }
-  })
+  expect run("--text", input) == CommandResult { stdout }
 }
 
-test "names are shortened only if that's asked for" with scenarios {
+test "names are shortened only if that's asked for" {
   input = """
     shift: Mon sorting
       when: 2027-03-08 09:00-12:00
@@ -664,20 +639,18 @@ test "names are shortened only if that's asked for" with scenarios {
       Zoe Hughes-Whitaker gives up Wed desk and takes Amara Okafor's place on Mon sorting (Mon 8 Mar, 09:00-12:00).
 
     """
-  with_tool(() => {
-    expect run_command("--text --short-names", input: input) == CommandResult { stdout: brief }
-    expect run_command("--text", input: input) == CommandResult { stdout: full }
+  expect run("--text --short-names", input) == CommandResult { stdout: brief }
+  expect run("--text", input) == CommandResult { stdout: full }
 
-    image = run_command("--short-names", input: input).stdout
-    for name in ["Amara O.", "Rosa S.", "Zoe H."] {
-      expect image.contains(">{name}<") and image.contains(">{name}&#39;s place<")
-    }
+  image = run("--short-names", input).stdout
+  for name in ["Amara O.", "Rosa S.", "Zoe H."] {
+    expect image.contains(">{name}<") and image.contains(">{name}&#39;s place<")
+  }
 
-    for word in ["Okafor", "Maria", "Smith", "Hughes"] { expect not image.contains(word) }
-  })
+  for word in ["Okafor", "Maria", "Smith", "Hughes"] { expect not image.contains(word) }
 }
 
-test "names are shortened in chains and unmet requests, if they have an initial" with scenarios {
+test "names are shortened in chains and unmet requests, if they have an initial" {
   input = """
     shift: Mon sorting
       places: 3
@@ -731,7 +704,7 @@ test "names are shortened in chains and unmet requests, if they have an initial"
   })
 }
 
-test "an initial keeps its alphabet, its case and its accent" with scenarios {
+test "an initial keeps its alphabet, its case and its accent" {
   input = """
     shift: Mon sorting
       places: 6
@@ -773,12 +746,10 @@ test "an initial keeps its alphabet, its case and its accent" with scenarios {
         No replacement was listed.
 
     """
-  with_tool(() => {
-    expect run_command("--text --short-names", input: input) == CommandResult { stdout }
-  })
+  expect run("--text --short-names", input) == CommandResult { stdout }
 }
 
-test "the title and the names of shifts are never shortened" with scenarios {
+test "the title and the names of shifts are never shortened" {
   input = """
     title: Ask Grace Nguyen about swaps
 
@@ -807,12 +778,10 @@ test "the title and the names of shifts are never shortened" with scenarios {
       Ben K. gives up Fri kitchen and takes Grace N.'s place on Van with Grace Nguyen.
 
     """
-  with_tool(() => {
-    expect run_command("--text --short-names", input: input) == CommandResult { stdout }
-  })
+  expect run("--text --short-names", input) == CommandResult { stdout }
 }
 
-test "a mistake is reported with the full name" with scenarios {
+test "a mistake is reported with the full name" {
   input = """
     shift: Mon sorting
       places: 2
@@ -821,13 +790,11 @@ test "a mistake is reported with the full name" with scenarios {
       offers: Mon sorting
       accepts: Mon sorting
     """
-  with_tool(() => {
-    expect run_command("--short-names", input: input)
-      == refusal("line 4: Amara Okafor both offers and accepts Mon sorting")
-  })
+  expect run("--short-names", input)
+    == refusal("line 4: Amara Okafor both offers and accepts Mon sorting")
 }
 
-test "two people are never shown as one Sam P., and the coordinator is told" with scenarios {
+test "two people are never shown as one Sam P., and the coordinator is told" {
   input = """
     shift: Mon
       places: 2
@@ -867,12 +834,10 @@ test "two people are never shown as one Sam P., and the coordinator is told" wit
     swap-rings: "Sam Price" is shown in full, since "Sam P." fits someone else too
 
     """
-  with_tool(() => {
-    expect run_command("--text --short-names", input: input) == CommandResult { stdout, stderr }
-  })
+  expect run("--text --short-names", input) == CommandResult { stdout, stderr }
 }
 
-test "initials of different alphabets or cases don't tell two people apart" with scenarios {
+test "initials of different alphabets or cases don't tell two people apart" {
   typed = [
     "Anna Bell", "Anna Волкова", "Maria Ivanova", "Maria lopez", "Иван Петров", "Иван Сидоров",
     "Luc Evans", "Luc Émond", "bell hooks",
@@ -892,12 +857,10 @@ test "initials of different alphabets or cases don't tell two people apart" with
     swap-rings: "Maria lopez" is shown in full, since "Maria l." fits someone else too
 
     """
-  with_tool(() => {
-    expect run_command("--text --short-names", input: input) == CommandResult { stdout, stderr }
-  })
+  expect run("--text --short-names", input) == CommandResult { stdout, stderr }
 }
 
-test "a namesake who offers nothing counts, but isn't shown or named" with scenarios {
+test "a namesake who offers nothing counts, but isn't shown or named" {
   input = """
     shift: Mon sorting
       places: 3
@@ -929,12 +892,10 @@ test "a namesake who offers nothing counts, but isn't shown or named" with scena
 
     """
   stderr = `swap-rings: "Sam Price" is shown in full, since "Sam P." fits someone else too` + "\n"
-  with_tool(() => {
-    expect run_command("--text --short-names", input: input) == CommandResult { stdout, stderr }
-  })
+  expect run("--text --short-names", input) == CommandResult { stdout, stderr }
 }
 
-test "when Ben's offers line is forgotten, the coordinator is told" with scenarios {
+test "when Ben's offers line is forgotten, the coordinator is told" {
   input = """
     shift: Tue desk
       places: 3
@@ -961,10 +922,8 @@ test "when Ben's offers line is forgotten, the coordinator is told" with scenari
       A place on Tue desk is left empty.
 
     """
-  with_tool(() => {
-    expect run_command("--text", input: input)
-      == CommandResult { stdout, stderr: "swap-rings: Ben accepts shifts but offers none\n" }
-  })
+  expect run("--text", input)
+    == CommandResult { stdout, stderr: "swap-rings: Ben accepts shifts but offers none\n" }
 }
 
 // The lines that may be under a volunteer's name.
@@ -978,7 +937,7 @@ table Request  | lines: Str                      | is_offer: Bool | is_wish: Boo
   commented    | "# offers: A\naccepts: C"       | false          | true
 }
 
-test "everyone who asks for anything is either shown or warned about" with scenarios {
+test "everyone who asks for anything is either shown or warned about" {
   shifts: Text =
     "shift: A\nplaces: 3\nminimum: 2\nshift: B\nplaces: 1\nvacant: 1\nshift: C\nplaces: 1\n"
   people = [("Zoe", each(Request.all)), ("Ben", each(Request.all)), ("Иван", Request.only_accepts)]
@@ -993,27 +952,23 @@ test "everyone who asks for anything is either shown or warned about" with scena
     }
   }
 
-  with_tool(() => {
-    for options in ["", "--text", "--short-names"] {
-      stdout = run_command(options, input: without_them).stdout
-      expect run_command(options, input: input) == CommandResult { stdout, stderr }
-      for (first, request) in people { expect stdout.contains(first) == request.is_offer }
-    }
+  for options in ["", "--text", "--short-names"] {
+    stdout = run(options, without_them).stdout
+    expect run(options, input) == CommandResult { stdout, stderr }
+    for (first, request) in people { expect stdout.contains(first) == request.is_offer }
+  }
 
-    // A refused file gets only its mistake.
-    expect run_command("", input: input + "shift: D")
-      == refusal("line {input.lines().size + 1}: D needs a \"places\" line")
-  })
+  // A refused file gets only its mistake.
+  expect run("", input + "shift: D")
+    == refusal("line {input.lines().size + 1}: D needs a \"places\" line")
 }
 
-test "the help describes --short-names" with scenarios {
-  with_tool(() => {
-    line = run_command("--help").stdout.lines().first_where(line => line.contains("--short-names"))
-    expect line is some(described) and described.contains("Amara O.")
-  })
+test "the help describes --short-names" {
+  line = run("--help", "").stdout.lines().first_where(line => line.contains("--short-names"))
+  expect line is some(described) and described.contains("Amara O.")
 }
 
-test "a file that can't be used has its own exit code" with scenarios {
+test "a file that can't be used has its own exit code" {
   with_tool(() => {
     expect run_command("x")
       == CommandResult { exit_code: 2, stderr: "swap-rings: \"x\": no such file or folder\n" }
@@ -1023,7 +978,7 @@ test "a file that can't be used has its own exit code" with scenarios {
   })
 }
 
-test "whatever fails, the saved file is the old one or the new one" with scenarios {
+test "whatever fails, the saved file is the old one or the new one" {
   with_tool(() => check_all_or_nothing("in -o old"))
 }
 

@@ -1,5 +1,6 @@
 // These tests run the real main on a simulated machine.
 import server/scenarios { CommandResult, check_all_or_nothing, read_file, run_command }
+import ./samples { three_shifts }
 
 with scenarios
 
@@ -98,24 +99,6 @@ test "a mistake is reported by its line, and nothing is saved" {
   })
 }
 
-const three_shifts = """
-  shift: Wed desk
-    places: 2
-    minimum: 1
-
-  shift: Tue van
-    places: 2
-    vacant: 1
-    needs: driving
-
-  shift: Mon sorting
-    places: 2
-
-  volunteer: Ann
-    offers: Wed desk
-
-  """
-
 pub fn refusal(message: Str) -> CommandResult {
   CommandResult { exit_code: 1, stderr: "swap-rings: {message}\n" }
 }
@@ -159,25 +142,6 @@ test "other comments end nothing, and a whole section may be commented out" {
 
     """
   expect run("--text", input) == CommandResult { stdout }
-}
-
-test "a note after a skill neither makes Ann a driver nor stops her being one" {
-  skills = each("lifting # lapsed: first aid, driving", "driving # since May")
-  input = three_shifts + "  accepts: Tue van\n  skills: {skills}\n"
-  expect run("--text", input)
-    == refusal(`line 16: "skills" can't have a #, and a comment needs a line of its own`)
-}
-
-test "a note in brackets or after a full-width # doesn't make Ann a driver" {
-  (skills, fault) = each(
-    ("lifting (lapsed: first aid, driving, forklift)", "a comma inside brackets"),
-    ("lifting ＃ lapsed: first aid, driving", "a ＃"),
-  )
-  input = three_shifts + "  accepts: Tue van\n  skills: {skills}\n"
-  expect run("--text", input) == refusal(
-    "line 16: \"skills\" can't have {fault}, and a note needs a comment line of its own, "
-      + "beginning with #"
-  )
 }
 
 test "a curly apostrophe doesn't lose a trade, and names are shown as typed" {
@@ -230,122 +194,6 @@ test "a file with no shifts is refused, and leaves the saved file alone" {
 test "in a file with no shifts, a mistake on a line is reported instead" {
   expect run("-o old", "volunteer: Ann\noffers: Mon")
     == refusal(`line 2: there's no shift called "Mon"`)
-}
-
-test "a date that doesn't exist is refused on its line" {
-  input = """
-    shift: Sun desk
-      when: 2027-02-28 09:00-12:00
-      places: 2
-
-    shift: Mon desk
-      when: 2027-02-29 09:00-12:00
-      places: 2
-    """
-  expect run("--text", input) == refusal(
-    `line 6: "when" needs a real date, a start and a later end, as in `
-      + `"when: 2027-03-09 09:00-12:30"`
-  )
-}
-
-test "an afternoon that's typed as 1:00-4:00 doesn't put Ann in two places" {
-  input = """
-    shift: Mon desk
-      when: 2027-03-08 09:00-12:00
-      places: 2
-      minimum: 1
-
-    shift: Tue van
-      when: 2027-03-09 13:00-16:00
-      places: 2
-      vacant: 1
-
-    shift: Tue pantry
-      when: 2027-03-09 1:00-4:00
-      places: 3
-
-    volunteer: Ann
-      works: Tue pantry
-      offers: Mon desk
-      accepts: Tue van
-    """
-  expect run("--text", input) == refusal(
-    "line 12: the clock has 24 hours, so write 1:00 as 13:00 if it's after noon, or as 01:00 if "
-      + "it's before"
-  )
-}
-
-test "an unclear end is reported before a note further down" {
-  input = """
-    shift: Mon desk
-      when: 2027-03-08 8:00-9:30
-      places: 2
-
-    shift: Mon bakery run
-      when: 2027-03-08 05:00-7:59
-      places: 2
-      needs: driving [manual, not automatic
-    """
-  expect run("--text", input) == refusal(
-    "line 6: the clock has 24 hours, so write 7:59 as 19:59 if it's after noon, or as 07:59 if "
-      + "it's before"
-  )
-}
-
-test "8:00, 01:00 and brackets with no comma in them are read as they're typed" {
-  input = """
-    shift: Mon desk
-      when: 2027-03-08 8:00-9:30
-      places: 2
-      minimum: 1
-
-    shift: Tue night van
-      when: 2027-03-09 01:00-04:00
-      places: 2
-      vacant: 1
-      needs: first aid (level 2), driving
-
-    volunteer: Ann
-      skills: first aid (level 2), lifting [light], driving
-      offers: Mon desk
-      accepts: Tue night van
-
-    volunteer: Ben
-      skills: first aid (level 2), driving (lapsed)
-      offers: Mon desk
-      accepts: Tue night van
-    """
-  stdout = """
-    Shift swaps
-    1 of 2 volunteers can move, in 1 chain.
-
-    Chain 1
-      Ann gives up Mon desk and takes a vacant place on Tue night van (Tue 9 Mar, 01:00-04:00).
-      A place on Mon desk is left empty.
-
-    Unmet requests
-      Ben keeps Mon desk.
-        Tue night van needs driving.
-
-    """
-  expect run("--text", input) == CommandResult { stdout }
-}
-
-test "a shift with no time is reported before a wrong time further down" {
-  input = """
-    shift: Mon desk
-      when: 2027-03-08 09:00-12:00
-      places: 2
-
-    shift: Tue van
-      places: 2
-
-    shift: Wed desk
-      when: 2027-03-10 12:00-12:00
-      places: 2
-    """
-  expect run("--text", input)
-    == refusal(`line 5: Tue van needs a "when" line, since another shift has one`)
 }
 
 test "a shift is refused if more people work or offer it than are on it" {

@@ -145,3 +145,22 @@ pub fn one_long_swap(people: Int, is_ring: Bool) -> Roster {
     ),
   }
 }
+
+// The start of a file. A test adds the rest of Ann's lines, from line 15.
+pub const three_shifts = """
+  shift: Wed desk
+    places: 2
+    minimum: 1
+
+  shift: Tue van
+    places: 2
+    vacant: 1
+    needs: driving
+
+  shift: Mon sorting
+    places: 2
+
+  volunteer: Ann
+    offers: Wed desk
+
+  """

@@ -1,7 +1,10 @@
 import random
 import time
+import ./notice
 import ./outline { Mistake }
-import ./samples { random_roster, with_awkward_names, with_times, with_works }
+import ./plan { Plan }
+import ./report
+import ./samples { random_roster, week, with_awkward_names, with_times, with_works }
 
 fn complaint(source: Str) -> Text {
   _ = parse(source) catch Mistake(mistake) { return "{mistake.line}: {mistake.message}" }
@@ -588,4 +591,14 @@ test "any apostrophe matches any other, wherever names or skills are compared" {
   for other in ["", "`", "\"", "”"] {
     expect complaint(shift + "volunteer: O{a}Brien\nvolunteer: O{other}Brien") == "accepted"
   }
+}
+
+test "a damaged file is either refused or solved" (position: u16, new_byte: u8?) {
+  var input = copy week.bytes
+  index = Int(position) % input.size
+  if new_byte is some(byte) { input[index] = byte } else { input.truncate(index) }
+  roster = parse(input.utf8_lossy()) catch _ { return }
+  plan = Plan(roster)
+  expect report.text(plan).starts_with(roster.title)
+  expect notice.draw(plan).ends_with("</svg>\n")
 }

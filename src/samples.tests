@@ -146,6 +146,40 @@ pub fn one_long_swap(people: Int, is_ring: Bool) -> Roster {
   }
 }
 
+// A file with a ring, a chain and two unmet requests.
+pub const week = """
+  title: This week
+  shift: Mon
+    places: 3
+    minimum: 2
+  shift: Tue
+    places: 2
+  shift: Wed
+    places: 2
+  shift: Van
+    places: 2
+    vacant: 1
+    needs: driving
+  volunteer: Ann
+    offers: Mon
+    accepts: Tue
+  volunteer: Ben
+    offers: Tue
+    accepts: Wed
+  volunteer: Cy
+    offers: Wed
+    accepts: Mon
+  volunteer: Di
+    skills: driving
+    offers: Mon
+    accepts: Van
+  volunteer: Flo
+    offers: Tue
+    accepts: Van
+  volunteer: Gus
+    offers: Wed
+  """
+
 // The start of a file. A test adds the rest of Ann's lines, from line 15.
 pub const three_shifts = """
   shift: Wed desk

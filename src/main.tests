@@ -90,8 +90,10 @@ test "a file with no shifts is refused, and leaves the saved file alone" {
 }
 
 test "in a file with no shifts, a mistake on a line is reported instead" {
-  expect run("-o old", "volunteer: Ann\noffers: Mon")
-    == refusal(`line 2: there's no shift called "Mon"`)
+  with_week(() => {
+    expect run_command("-o old", input: "volunteer: Ann\noffers: Mon")
+      == refusal(`line 2: there's no shift called "Mon"`)
+  })
 }
 
 test "a file that can't be used has its own exit code" {

@@ -106,6 +106,15 @@ test "a file that can't be used has its own exit code" {
   })
 }
 
+test "the input is never replaced, however its name is spelled" {
+  input = "shift: Mon sorting\n  places: 2\n\nvolunteer: Ann\n  offers: Mon sorting\n"
+  stderr = "swap-rings: --out is the input file (see --help)\n"
+  with_files([("week.txt", input)], () => {
+    expect run_command("week.txt -o ./week.txt") == CommandResult { exit_code: 2, stderr }
+    expect read_file("week.txt") == input
+  })
+}
+
 test "whatever fails, the saved file is the old one or the new one" {
   with_week(() => check_all_or_nothing("in -o old"))
 }

@@ -95,3 +95,33 @@ test "a shift is refused if more people work or offer it than are on it" {
   expect run("--text", input)
     == refusal("line 4: Tue van has 1 person on it, but 2 volunteers work or offer it")
 }
+
+test "someone who both works and offers a shift is counted once, as an offer" {
+  input = """
+    shift: Tue van
+      places: 2
+      vacant: 1
+
+    volunteer: Ann
+      works: Tue van
+      offers: Tue van
+
+    volunteer: Ben
+      offers: Tue van
+    """
+  expect run("--text", input) == refusal("line 1: Tue van has 1 person on it, but 2 offers")
+}
+
+test "a misspelled key is reported, and not the earlier offer that it explains" {
+  input = """
+    volunteer: Ann
+      offers: Mon sorting
+
+    shfit: Mon sorting
+      places: 2
+    """
+  expect run("--text", input) == refusal(
+    `line 4: "shfit" isn't one of the keys: title, shift, when, places, vacant, minimum, needs, `
+      + "volunteer, skills, works, offers, accepts"
+  )
+}

@@ -306,6 +306,30 @@ test "a namesake who offers nothing counts, but isn't shown or named" {
   expect run("--text --short-names", input) == CommandResult { stdout, stderr }
 }
 
+test "a short name or a full-width initial makes a namesake, but a name with no initial doesn't" {
+  in_full: List<Text> = [
+    "Sam Patel", "Sam P.", "Anna Bell", "Anna Ｂest", "Ali ʻAbbas", "Ali Khan", "Zoe Hughes",
+  ]
+  typed = in_full + ["Rosa Smith", "Rosa (van)"]
+  shown = in_full + ["Rosa S.", "Rosa (van)"]
+  input = "shift: Mon sorting\n  places: 9\n\nshift: Tue van\n  places: 2\n"
+    + typed.map(name => "\nvolunteer: {name}\n  offers: Mon sorting\n").join("")
+    + "\nvolunteer: Zoe Hall\n  accepts: Tue van\n"
+  stdout = "Shift swaps\nNo trade is possible this time.\n\nUnmet requests\n"
+    + shown.map(name => "  {name} keeps Mon sorting.\n    No replacement was listed.\n").join("")
+  stderr = """
+    swap-rings: Zoe Hall accepts shifts but offers none
+    swap-rings: "Sam Patel" is shown in full, since "Sam P." fits someone else too
+    swap-rings: "Anna Bell" is shown in full, since "Anna B." fits someone else too
+    swap-rings: "Anna Ｂest" is shown in full, since "Anna Ｂ." fits someone else too
+    swap-rings: "Ali ʻAbbas" is shown in full, since "Ali ʻ." fits someone else too
+    swap-rings: "Ali Khan" is shown in full, since "Ali K." fits someone else too
+    swap-rings: "Zoe Hughes" is shown in full, since "Zoe H." fits someone else too
+
+    """
+  expect run("--text --short-names", input) == CommandResult { stdout, stderr }
+}
+
 test "the help describes --short-names" {
   line = run("--help", "").stdout.lines().first_where(line => line.contains("--short-names"))
   expect line is some(described) and described.contains("Amara O.")

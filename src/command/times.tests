@@ -47,6 +47,18 @@ test "an afternoon that's typed as 1:00-4:00 doesn't put Ann in two places" {
   )
 }
 
+test "9:00-5:00 is told about the 24-hour clock, and not that it ends too early" {
+  input = """
+    shift: Tue pantry
+      places: 3
+      when: 2027-03-09 9:00-5:00
+    """
+  expect run("--text", input) == refusal(
+    "line 3: the clock has 24 hours, so write 5:00 as 17:00 if it's after noon, or as 05:00 if "
+      + "it's before"
+  )
+}
+
 test "8:00, 01:00 and brackets with no comma in them are read as they're typed" {
   input = """
     shift: Mon desk

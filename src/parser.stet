@@ -104,19 +104,10 @@ fn Reader.read_count(edit self, section: Section, key: Key, most: Size) -> Size?
 
 fn Reader.read_when(edit self, section: Section) -> Period? {
   entry = try @only_entry(section.entries_for(:when))
-  when = period.parse(spelling.visible(entry.value)) catch unclear {
-    @refuse(entry, unclear.advice())
+  period.parse(spelling.visible(entry.value)) catch fault {
+    @refuse(entry, fault.message())
     return none
   }
-
-  if when is none {
-    @refuse(
-      entry,
-      `"when" needs a real date, a start and a later end, as in "when: 2027-03-09 09:00-12:30"`,
-    )
-  }
-
-  when
 }
 
 fn Reader.read_shift(edit self, section: Section, needs_time: Bool) -> Shift {

@@ -17,35 +17,43 @@ pub fn Period.text(self) -> Text {
   "{day_names[date.weekday() - 1]} {date.day} {month}, {clock_text(@start)}-{clock_text(@end)}"
 }
 
-// A time such as 1:00, which may have been meant as 13:00.
-pub data UnclearHour { hour: Int, minute: Int }
+// What's wrong with a `when` line.
+pub type Fault =
+  | malformed                     // It isn't a real date, a start and a later end.
+  | unclear_hour(time.TimeOfDay)  // It has a time such as 1:00, which may have been meant as 13:00.
 
-pub fn UnclearHour.advice(self) -> Text {
-  minute = @minute.zero_pad(2)
-  "the clock has 24 hours, so write {@hour}:{minute} as {@hour + 12}:{minute} if it's after noon, "
-    + "or as 0{@hour}:{minute} if it's before"
+pub fn Fault.message(self) -> Text {
+  match self {
+    :malformed =>
+      `"when" needs a real date, a start and a later end, as in "when: 2027-03-09 09:00-12:30"`
+    :unclear_hour(clock) => {
+      (hour, minute) = (clock.hour, clock.minute.zero_pad(2))
+      "the clock has 24 hours, so write {hour}:{minute} as {hour + 12}:{minute} if it's after "
+        + "noon, or as 0{hour}:{minute} if it's before"
+    }
+  }
 }
 
-// Reads "09:00" or "9:00", but fails for "1:00".
-fn parse_clock(text: Str) -> time.TimeOfDay? {
-  (hour, some(minute)) = text.trim().cut(':') else return none
-  if hour.size > 2 or minute.size != 2 { return none }
-  clock = try time.TimeOfDay.of(try hour.parse_digits(10), try minute.parse_digits(10), 0)
-  if hour.size == 1 and 1 <= clock.hour <= 7 {
-    fail UnclearHour { hour: clock.hour, minute: clock.minute }
-  }
+fn parse_number(digits: Str) -> Int { digits.parse_digits(10) else fail Fault.malformed }
 
+// Reads "09:00" or "9:00", but not "1:00".
+fn parse_clock(text: Str) -> time.TimeOfDay {
+  (hour, some(minute)) = text.trim().cut(':') else fail Fault.malformed
+  if hour.size > 2 or minute.size != 2 { fail Fault.malformed }
+  clock = time.TimeOfDay.of(parse_number(hour), parse_number(minute), 0) else fail Fault.malformed
+  if hour.size == 1 and 1 <= clock.hour <= 7 { fail Fault.unclear_hour(clock) }
   clock
 }
 
-// Reads "2027-03-09 09:00-12:30".
-pub fn parse(text: Str) -> Period? {
-  (day, some(hours)) = text.cut(' ') else return none
+// Reads "2027-03-09 09:00-12:30", or fails with its first Fault.
+pub fn parse(text: Str) -> Period {
+  (day, some(hours)) = text.cut(' ') else fail Fault.malformed
   dashed = hours.replace("–", "-")
-  (from, some(until)) = dashed.cut('-') else return none
+  (from, some(until)) = dashed.cut('-') else fail Fault.malformed
 
-  date = try time.Date.parse(day)
-  start = date.at(try parse_clock(from))
-  end = date.at(try parse_clock(until))
-  if start < end { Period { start, end } } else { none }
+  date = time.Date.parse(day) else fail Fault.malformed
+  start = date.at(parse_clock(from))
+  end = date.at(parse_clock(until))
+  if start >= end { fail Fault.malformed }
+  Period { start, end }
 }

@@ -8,9 +8,7 @@ import ./roster { Roster, Shift, ShiftId, Volunteer }
 pub fn tight_shift(name: Str) -> Shift { Shift { name, places: 2, staffed: 2, minimum: 2 } }
 
 // The same, but it's named for its time, which is written as in a file.
-pub fn timed_shift(when: Str) -> Shift {
-  Shift { ..tight_shift(when), when: period.parse(when) else panic("not a time") }
-}
+pub fn timed_shift(when: Str) -> Shift { Shift { ..tight_shift(when), when: period.parse(when) } }
 
 pub fn request(name: Str, take offers: List<ShiftId>, take accepts: List<ShiftId>) -> Volunteer {
   Volunteer { name, offers, accepts }

@@ -119,6 +119,9 @@ fn Reader.read_shift(edit self, section: Section, needs_time: Bool) -> Shift {
   }
 
   when = @read_when(section)
+
+  // If `places` is missing or wrong, the file is refused anyway. The shift then has room for
+  // everyone, so that its `vacant`, its `minimum` and its headcount aren't blamed in its place.
   places = @read_count(section, :places, Size.largest()) else Size.largest()
   vacant = @read_count(section, :vacant, places) else 0
   minimum = @read_count(section, :minimum, places) else places
@@ -170,42 +173,54 @@ fn Reader.name_shifts(edit self, sections: [Section]) {
   }
 }
 
+fn Reader.read_title(edit self, sections: [Section]) -> Text? {
+  headings = sections.filter(section => section.heading.key == :title).map(title => title.heading)
+  @only_entry(headings)?.value
+}
+
+// Refuses a shift if more volunteers work or offer it than it has people. Each section is that of
+// the roster's shift at the same position.
+fn Reader.check_headcounts(edit self, roster: Roster, shift_sections: [Section]) {
+  (offering, staying) = (roster.offer_counts(), roster.staying_counts())
+  for id, shift in roster.shifts {
+    count = offering[id] + staying[id]
+    if count <= shift.staffed { continue }
+
+    listed = if staying[id] == 0 {
+      count.with_noun("offer")
+    } else {
+      count.with_noun("volunteer works or offers it", "volunteers work or offer it")
+    }
+
+    @refuse(
+      shift_sections[id].heading,
+      "{shift.name} has {shift.staffed.with_noun("person", "people")} on it, but {listed}",
+    )
+  }
+}
+
+fn Reader.read_roster(edit self, sections: [Section]) -> Roster {
+  var roster = Roster { shifts: [], volunteers: [] }
+  if @read_title(sections) is some(title) { roster.title = title }
+
+  shift_sections = @named_sections(sections, :shift)
+  @name_shifts(shift_sections)
+  has_times = sections.any(section => not section.entries_for(:when).is_empty())
+  for section in shift_sections { roster.shifts.push(@read_shift(section, has_times)) }
+  for section in @named_sections(sections, :volunteer) {
+    roster.volunteers.push(@read_volunteer(section, roster.shifts))
+  }
+
+  @check_headcounts(roster, shift_sections)
+  roster
+}
+
 pub fn parse(source: Str) -> Roster {
   claim if succeeds { not result.shifts.is_empty() }
 
   Outline { sections, mistakes, unread_lines } = Outline(source)
-  var roster = Roster { shifts: [], volunteers: [] }
   var reader = Reader { mistakes, unread: spelling.Passage(unread_lines) }
-
-  titles = sections.filter(section => section.heading.key == :title)
-  if titles.get(1) is some(again) { reader.refuse(again.heading, "\"title\" is given twice") }
-  if titles.first() is some(title) { roster.title = title.heading.value }
-
-  shift_sections = reader.named_sections(sections, :shift)
-  reader.name_shifts(shift_sections)
-  has_times = sections.any(section => not section.entries_for(:when).is_empty())
-  for section in shift_sections { roster.shifts.push(reader.read_shift(section, has_times)) }
-  for section in reader.named_sections(sections, :volunteer) {
-    roster.volunteers.push(reader.read_volunteer(section, roster.shifts))
-  }
-
-  offer_counts = roster.offer_counts()
-  for id, workers in roster.worker_counts() {
-    shift = roster.shifts[id]
-    if workers > shift.staffed {
-      listed = if workers == offer_counts[id] {
-        workers.with_noun("offer")
-      } else {
-        workers.with_noun("volunteer works or offers it", "volunteers work or offer it")
-      }
-
-      reader.refuse(
-        shift_sections[id].heading,
-        "{shift.name} has {shift.staffed.with_noun("person", "people")} on it, but {listed}",
-      )
-    }
-  }
-
+  roster = reader.read_roster(sections)
   if reader.mistakes.min_by(mistake => mistake.line) is some(first) { fail first }
   if roster.shifts.is_empty() { fail NoShifts {} }
   roster

@@ -58,9 +58,9 @@ pub fn Roster.offer_counts(self) -> List<Int> {
   counts
 }
 
-// How many volunteers work or offer each shift.
-pub fn Roster.worker_counts(self) -> List<Int> {
-  var counts = @offer_counts()
+// How many volunteers work each shift and don't offer it.
+pub fn Roster.staying_counts(self) -> List<Int> {
+  var counts = List.filled(@shifts.size, 0)
   for volunteer in @volunteers {
     for shift in volunteer.works {
       if not volunteer.offers.has(shift) { counts[shift] += 1 }

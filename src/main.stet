@@ -1,7 +1,6 @@
 // The command. It's the only module that reads or writes anything.
 import cli
 import io
-import system
 import ./names
 import ./notice
 import ./parser
@@ -45,11 +44,7 @@ fn main() -> u8 {
 
   source = bytes.utf8() else return io.report(1, "swap-rings: the input isn't UTF-8 text")
   var roster = parser.parse(source) catch e { return io.report(1, "swap-rings: {e}") }
-  for person in roster.volunteers {
-    if person.offers.is_empty() and not person.accepts.is_empty() {
-      Log.line("swap-rings: {system.unquoted_line(person.name)} accepts shifts but offers none")
-    }
-  }
+  for warning in parser.warnings(roster) { Log.line("swap-rings: {warning}") }
 
   if options.short_names {
     for name in names.shorten(edit roster) {

@@ -1,7 +1,9 @@
-// Reads a Roster from the coordinator's file, and refuses one that contradicts itself.
+// Reads a Roster from the coordinator's file, refuses one that contradicts itself, and warns of
+// what may be a slip.
 //
 // Every mistake is collected, so that the one on the earliest line can be reported. Whatever a
 // mistake leaves in doubt is assumed to be fine, so that an earlier line isn't blamed for it.
+import system
 import ./outline { Entry, Key, Mistake, Outline, Section }
 import ./period { Period }
 import ./roster { Roster, Shift, ShiftId, Volunteer }
@@ -12,6 +14,16 @@ pub data NoShifts {}
 
 NoShifts is Shown {
   fn text(self) -> LogLine { "the file lists no shifts" }
+}
+
+// Someone who accepts shifts but offers none. They won't be on the notice, and their `offers` line
+// may have been forgotten.
+pub data NoOffer { name: Text }
+
+NoOffer is Shown {
+  fn text(self) -> LogLine {
+    "{system.unquoted_line(@name)} accepts shifts but offers none"
+  }
 }
 
 // Names and skills match whatever their case, so both maps are keyed by `spelling.key`.
@@ -224,4 +236,11 @@ pub fn parse(source: Str) -> Roster {
   if reader.mistakes.min_by(mistake => mistake.line) is some(first) { fail first }
   if roster.shifts.is_empty() { fail NoShifts {} }
   roster
+}
+
+// What to tell the coordinator about a file that was accepted.
+pub fn warnings(roster: Roster) -> List<NoOffer> {
+  roster.volunteers
+    .filter(person => person.offers.is_empty() and not person.accepts.is_empty())
+    .map(person => NoOffer { name: person.name })
 }

@@ -30,8 +30,7 @@ test "each arrow has its mover's name, and points to the place of someone who le
     roster = random_roster(seed, most_shifts: 12, most_volunteers: 30)
     for swap in Plan(roster).swaps {
       readings = swap.moves.map(move => {
-        leaver = swap.moves.first_where(other => other.from == move.to)
-        place = leaver.map(other => "Person {other.volunteer}'s place") else "a vacant place"
+        place = expected.place_taken(roster, swap, move)
         "Shift {move.from} / Person {move.volunteer} / Shift {move.to} / {place}"
       })
 

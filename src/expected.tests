@@ -1,16 +1,23 @@
-// What people should be told about times and unmet requests, worked out without src/unmet.stet,
-// src/wording.stet or Period.text.
+// What people should be told about times, places and unmet requests, worked out without
+// src/unmet.stet, src/wording.stet or Period.text.
 import time
 import ./assignment { Move }
 import ./overlaps
 import ./plan { Plan }
-import ./roster { Shift, Volunteer }
+import ./roster { Roster, Shift, Volunteer }
+import ./swaps { Swap }
 
 // This is cut out of dates such as "Tue, 09 Mar 2027 09:00:00 GMT".
 pub fn time_of(shift: Shift) -> Text? {
   when = try shift.when
   (start, end) = (time.format_http(when.start), time.format_http(when.end))
   "{start[..3]} {start[5..11].trim_prefix("0")}, {start[17..22]}-{end[17..22]}"
+}
+
+// A mover takes the place of whoever in their swap leaves that shift.
+pub fn place_taken(roster: Roster, swap: Swap, move: Move) -> Text {
+  leaver = swap.moves.first_where(other => other.from == move.to) else return "a vacant place"
+  "{roster.volunteers[leaver.volunteer].name}'s place"
 }
 
 pub data Entry { heading: Text, reasons: List<Text> }

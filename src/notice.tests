@@ -59,8 +59,7 @@ fn expected_trips(plan: Plan) -> List<Text> {
       name = people[move.volunteer].name
       is_replaced = swap.moves.any(other => other.to == move.from)
       left = if is_replaced { "{name}'s place" } else { "place left empty" }
-      leaver = swap.moves.first_where(other => other.from == move.to)
-      taken = leaver.map(other => "{people[other.volunteer].name}'s place") else "a vacant place"
+      taken = expected.place_taken(plan.roster, swap, move)
       (from, to) = (name_and_time(shifts[move.from]), name_and_time(shifts[move.to]))
       trips.push(unspaced("{heading} | {from} {left} | {name} | {to} {taken}"))
     }

@@ -9,8 +9,7 @@ fn expected_lines(plan: Plan) -> List<Text> {
     emptied = swap.moves.first_where(move => not swap.moves.any(other => other.to == move.from))
     lines.extend(["", "{if emptied is none { "Ring" } else { "Chain" }} {at + 1}"])
     for move in swap.moves {
-      leaver = swap.moves.first_where(other => other.from == move.to)
-      taken = leaver.map(other => "{people[other.volunteer].name}'s place") else "a vacant place"
+      taken = expected.place_taken(plan.roster, swap, move)
       (name, from, to) = (people[move.volunteer].name, shifts[move.from].name, shifts[move.to].name)
       when = expected.time_of(shifts[move.to]).map(shown => " ({shown})") else ""
       lines.push("  {name} gives up {from} and takes {taken} on {to}{when}.")

@@ -1,3 +1,5 @@
+import ./picture
+
 fn usual_parts(moves: Int, is_ring: Bool) -> Parts {
   tags = List.filled(moves, Extent { width: 60, height: 28 })
   Parts { stop: Extent { width: 120, height: 50 }, tags, is_ring }
@@ -26,21 +28,6 @@ test "tags that are larger than their stops stay apart" {
   expect not arrows[0].tag.overlaps(arrows[1].tag)
 }
 
-// Points along the whole of an arrow, at most 4 pixels apart.
-fn Arrow.samples(self) -> List<Point> {
-  var points = List<Point>()
-  for at in 1..@path.size {
-    (a, b) = (@path[at - 1], @path[at])
-    steps = (a.distance_to(b) / 4.0).to_int_clamped(0, 10_000) + 1
-    for step in 0..=steps {
-      part = F64(step) / F64(steps)
-      points.push(Point { x: a.x + (b.x - a.x) * part, y: a.y + (b.y - a.y) * part })
-    }
-  }
-
-  points
-}
-
 type Width = Int where 20 <= it <= 200
 type Height = Int where 20 <= it <= 150
 type MoveCount = Int where 2 <= it <= 14
@@ -60,11 +47,10 @@ test "each arrow joins its two stops through its own tag, and nothing covers any
   for at, box in boxes { expect not boxes[..at].any(other => other.overlaps(box)) }
 
   for at, arrow in diagram.arrows {
-    points = arrow.samples()
-    tip = points[points.size - 1]
-    expect diagram.stops[at].grown(15).contains(points[0])
+    (tail, tip) = (arrow.path[0], arrow.path[arrow.path.size - 1])
+    expect diagram.stops[at].grown(15).contains(tail)
     expect diagram.stops[(at + 1) % diagram.stops.size].grown(15).contains(tip)
-    expect boxes.filter(box => points.any(point => box.contains(point))) == [arrow.tag]
+    expect boxes.filter(box => picture.passes_through(arrow.path, box)) == [arrow.tag]
     expect not arrow.tag.grown(14).contains(tip)
   }
 }

@@ -147,7 +147,8 @@ pub fn encloses(outer: Rect, inner: Rect) -> Bool {
     and inner.bottom() <= outer.bottom()
 }
 
-fn passes_through(path: [Point], area: Rect) -> Bool {
+// Walks along the path, about a pixel at a time.
+pub fn passes_through(path: [Point], area: Rect) -> Bool {
   for at in 1..path.size {
     (a, b) = (path[at - 1], path[at])
     steps = a.distance_to(b).to_int_clamped(1, 1_000_000)

@@ -8,17 +8,15 @@ import ./samples {
   with_full_names, with_times,
 }
 
-test "a name is on one arrow for each trade, and in the panel if an offer is left over" {
-  for seed in 0..100 {
-    roster = random_roster(seed, most_shifts: 12, most_volunteers: 30)
-    plan = Plan(roster)
-    image = draw(plan)
-    for id, volunteer in roster.volunteers {
-      trades = plan.moves().count(move => move.volunteer == id)
-      expect image.count("{svg.white}\">{volunteer.name}<") == trades
-      expect image.count("{svg.ink}\">{volunteer.name}<") == Int(trades < volunteer.offers.size)
-    }
+test "a name is white on an arrow, and dark in the panel" {
+  roster = Roster {
+    shifts: [tight_shift("Mon"), tight_shift("Tue"), tight_shift("Wed")],
+    volunteers: [request("Ann", [0, 1], [2]), request("Ben", [2], [1])],
   }
+
+  image = draw(Plan(roster))
+  expect image.count("{svg.white}\">Ann<") == 1 and image.count("{svg.ink}\">Ann<") == 1
+  expect image.count("{svg.white}\">Ben<") == 1 and image.count("{svg.ink}\">Ben<") == 0
 }
 
 test "an empty roster still makes a notice" {

@@ -95,7 +95,8 @@ fn Network.add_volunteer(
 
   Choices {
     keep: @add_choices(keeping, volunteer.offers),
-    join: replacements.grouped(roster, volunteer).flat_map(group => @add_alternatives(node, group)),
+    join: replacements.shifts_by_group(roster, volunteer)
+      .flat_map(group => @add_alternatives(node, group)),
   }
 }
 

@@ -104,7 +104,7 @@ fn count_people(roster: Roster, moves: [Move]) -> Int {
 fn best_buys(roster: Roster, prices: Prices, volunteer: Volunteer) -> List<ShiftId> {
   claim result == volunteer.accepts.filter(shift => is_best_buy(roster, prices, volunteer, shift))
 
-  open = replacements.of(roster, volunteer)
+  open = replacements.groups_by_shift(roster, volunteer)
   var best = List<ShiftId>()
   for at, one in open {
     invariant best == open[..at]

@@ -37,7 +37,7 @@ fn Changes.add_volunteer(edit self, roster: Roster, id: VolunteerId, own: [Move]
   }
 
   // Someone who has one of several alternatives can only take another in its place.
-  for group in replacements.grouped(roster, volunteer) {
+  for group in replacements.shifts_by_group(roster, volunteer) {
     received = own.first_where(move => group.has(move.to))?.to
     for shift in group {
       if received is some(other) and other != shift {

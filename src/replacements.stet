@@ -106,7 +106,7 @@ pub spec fn are_grouped(roster: Roster, person: Volunteer, open: [Replacement]) 
 
 // A new group begins wherever an open shift starts while no other is under way. So a shift's group
 // is the number that have begun by its start. One with no time has a negative group to itself.
-pub fn of(roster: Roster, person: Volunteer) -> List<Replacement> {
+pub fn groups_by_shift(roster: Roster, person: Volunteer) -> List<Replacement> {
   claim are_grouped(roster, person, result)
 
   open = open_shifts(roster, person)
@@ -132,8 +132,8 @@ pub fn of(roster: Roster, person: Volunteer) -> List<Replacement> {
 }
 
 // The open shifts, with each set of alternatives together.
-pub fn grouped(roster: Roster, person: Volunteer) -> List<List<ShiftId>> {
-  of(roster, person)
+pub fn shifts_by_group(roster: Roster, person: Volunteer) -> List<List<ShiftId>> {
+  groups_by_shift(roster, person)
     .group_by(each => each.group)
     .map((_, members) => members.map(each => each.shift))
 }

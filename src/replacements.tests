@@ -41,8 +41,8 @@ test "the clash that's named is the first in the file, and not in the person's l
 test "a long shift makes alternatives of all that it spans, unless it's ruled out itself" {
   roster = roster_of(["12:00-13:00", "9:00-10:00", "8:00-15:00", "15:00-16:00", "07:00-8:30"])
   ann = request("Ann", [4], [0, 1, 3, 2])
-  expect grouped(roster, ann) == [[0, 1, 2], [3]]
-  expect grouped(roster, Volunteer { ..ann, works: [4], offers: [] }) == [[0], [1], [3]]
+  expect shifts_by_group(roster, ann) == [[0, 1, 2], [3]]
+  expect shifts_by_group(roster, Volunteer { ..ann, works: [4], offers: [] }) == [[0], [1], [3]]
 }
 
 test "the groups are those that a plain search finds" {
@@ -52,7 +52,7 @@ test "the groups are those that a plain search finds" {
   for person in roster.volunteers {
     remaining = person.accepts.filter(id => overlaps.may_take(roster, person, id))
     searched = remaining.map(id => overlaps.alternatives(roster, person, id).sorted())
-    expect grouped(roster, person).map(group => group.sorted()).sorted()
+    expect shifts_by_group(roster, person).map(group => group.sorted()).sorted()
       == Set.of(searched).keys().sorted()
   }
 }

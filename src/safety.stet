@@ -102,7 +102,7 @@ fn check_one_of_each(roster: Roster, moves: [Move]) -> Bool {
   proved require every move in moves { is_agreed(roster, move) }
   claim result == is_one_of_each(roster, moves)
 
-  open = roster.volunteers.map(person => replacements.of(roster, person))
+  open = roster.volunteers.map(person => replacements.groups_by_shift(roster, person))
   var received = Set<(VolunteerId, Int)>()
   for move in moves {
     taken = open[move.volunteer].first_where(each => each.shift == move.to) else {

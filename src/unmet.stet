@@ -155,7 +155,7 @@ fn request_of(roster: Roster, id: VolunteerId, moves: [Move], headcounts: [Int])
 
   volunteer = roster.volunteers[id]
   own = moves.filter(move => move.volunteer == id)
-  open = replacements.of(roster, volunteer)
+  open = replacements.groups_by_shift(roster, volunteer)
   missed = volunteer.accepts.filter(shift => not own.any(move => move.to == shift))
   Unmet {
     volunteer: id,

@@ -112,7 +112,7 @@ fn best_buys(roster: Roster, prices: Prices, volunteer: Volunteer) -> List<Shift
       .filter(shift => is_best_buy(roster, prices, volunteer, shift))
 
     cost = (prices.places[one.shift], one.shift)
-    is_undercut = roster.shifts[one.shift].when is not none
+    is_undercut = replacements.may_overlap(roster, one.shift)  // This test is only for speed.
       and open.any(
         other => other.group == one.group and (prices.places[other.shift], other.shift) < cost
       )

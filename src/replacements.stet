@@ -1,5 +1,7 @@
 // Which of the shifts that someone accepts they may be given, so that they're never in two places
 // at once.
+//
+// A shift with no time overlaps nothing. So nothing rules it out, and it's in a group by itself.
 import ./period { Period }
 import ./roster { Roster, ShiftId, Volunteer }
 
@@ -61,12 +63,17 @@ pub fn check_overlap(roster: Roster, a: ShiftId, b: ShiftId) -> Bool {
   max(one.start, other.start) < min(one.end, other.end)
 }
 
+// If this is false, a search for the shift's clashes or alternatives would find nothing. No answer
+// or proof needs to ask, but skipping those searches keeps a long `accepts` list quick in a file
+// with no times.
+pub fn may_overlap(roster: Roster, shift: ShiftId) -> Bool { roster.shifts[shift].when is not none }
+
 // Of the person's shifts that rule out the wanted one, returns the first in the file.
 pub fn first_clash(roster: Roster, person: Volunteer, wanted: ShiftId) -> ShiftId? {
   claim (result is not none) == is_ruled_out(roster, person, wanted)
   claim if result is some(first) { is_first_clash(roster, person, first, wanted) }
 
-  if roster.shifts[wanted].when is none { return none }
+  if not may_overlap(roster, wanted) { return none }  // This is only for speed.
 
   // A lone offer is always given up for its replacement. One of several may be kept.
   may_keep = if person.offers.size >= 2 {
@@ -104,13 +111,23 @@ pub spec fn are_grouped(roster: Roster, person: Volunteer, open: [Replacement]) 
     }
 }
 
-// A new group begins wherever an open shift starts while no other is under way. So a shift's group
-// is the number that have begun by its start. One with no time has a negative group to itself.
+// The openers are the periods that begin a group, so a shift's group is how many have started by
+// its own start.
+fn group_number(roster: Roster, openers: [Period], shift: ShiftId) -> Int {
+  // The answer depends on this. Each shift with no time needs a number to itself, and no count is
+  // negative.
+  when = roster.shifts[shift].when else return -1 - shift
+  openers.count(opener => opener.start <= when.start)
+}
+
+// The person's alternatives, as each open shift with the number of its group.
 pub fn groups_by_shift(roster: Roster, person: Volunteer) -> List<Replacement> {
   claim are_grouped(roster, person, result)
 
   open = open_shifts(roster, person)
   periods = open.filter_map(shift => roster.shifts[shift].when)
+
+  // A new group begins wherever an open shift starts while no other is under way.
   openers = periods.filter(one => not periods.any(other => other.start < one.start < other.end))
   prove are_openers(roster, person, openers)
   prove every a in open {
@@ -122,16 +139,10 @@ pub fn groups_by_shift(roster: Roster, person: Volunteer) -> List<Replacement> {
     groups_are_alternatives(roster, person, openers, a, b)
   }
 
-  open.map(shift => Replacement {
-    shift,
-    group: match roster.shifts[shift].when {
-      some(when) => openers.count(opener => opener.start <= when.start)
-      none => -1 - shift
-    },
-  })
+  open.map(shift => Replacement { shift, group: group_number(roster, openers, shift) })
 }
 
-// The open shifts, with each set of alternatives together.
+// The same alternatives, as a list of the shifts in each group.
 pub fn shifts_by_group(roster: Roster, person: Volunteer) -> List<List<ShiftId>> {
   groups_by_shift(roster, person)
     .group_by(each => each.group)

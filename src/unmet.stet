@@ -39,7 +39,8 @@ fn received_instead(
     }
   }
 
-  if roster.shifts[wanted].when is none { return none }
+  if not replacements.may_overlap(roster, wanted) { return none }  // This is only for speed.
+
   group = try open.first_where(each => each.shift == wanted)?.group
   open.first_where(each => each.group == group and own.any(move => move.to == each.shift))?.shift
 }

@@ -1,4 +1,4 @@
-// The ticket's rules about overlaps, worked out slowly and without src/replacements.stet.
+// README.md's three rules about overlaps, worked out slowly and without src/replacements.stet.
 import ./roster { Roster, ShiftId, Volunteer }
 
 // If two shifts share any time, they share the moment at which one of them starts.

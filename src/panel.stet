@@ -11,14 +11,18 @@ pub const width = 320
 const padding = 20
 const text_width = width - 2 * padding
 
-type Passage { paragraph: Paragraph, top: Int, color: Text }
+type PlacedParagraph { paragraph: Paragraph, top: Int, color: Text }
 
 // Positions are measured from the panel's top.
-pub type Panel { passages: List<Passage> = [], dividers: List<Int> = [], bottom: Int = 14 }
+pub type Panel {
+  paragraphs: List<PlacedParagraph> = [],
+  dividers: List<Int> = [],
+  bottom: Int = 14,
+}
 
 fn Panel.write(edit self, text: Str, style: Style, color: Str) {
   paragraph = style.wrap(text, text_width)
-  @passages.push(Passage { paragraph, top: @bottom, color })
+  @paragraphs.push(PlacedParagraph { paragraph, top: @bottom, color })
   @bottom += paragraph.height() + 3
 }
 
@@ -62,8 +66,8 @@ pub fn Panel.draw(self, left: Int) -> Html {
     parts.push(svg.box(line, 0, Paint { fill: "#d3c9b2" }))
   }
 
-  for passage in @passages {
-    parts.push(svg.text(passage.paragraph, x, passage.top, passage.color))
+  for placed in @paragraphs {
+    parts.push(svg.text(placed.paragraph, x, placed.top, placed.color))
   }
 
   Html.join(parts)

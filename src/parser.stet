@@ -29,7 +29,8 @@ NoOffer is Shown {
 // Names and skills match whatever their case, so both maps are keyed by `spelling.key`.
 type Reader {
   mistakes: List<Mistake>,
-  unread: spelling.Passage,  // Any of the lines that can't be read may have been meant as a shift.
+  // Any of the lines that can't be read may have been meant as a shift.
+  unread: spelling.SearchableLines,
   shifts: Map<Text, ShiftId?> = Map(),  // The id is none if a mistake leaves the name in doubt.
   skills: Map<Text, Text> = Map(),
 }
@@ -231,7 +232,7 @@ pub fn parse(source: Str) -> Roster {
   claim if succeeds { not result.shifts.is_empty() }
 
   Outline { sections, mistakes, unread_lines } = Outline(source)
-  var reader = Reader { mistakes, unread: spelling.Passage(unread_lines) }
+  var reader = Reader { mistakes, unread: spelling.SearchableLines(unread_lines) }
   roster = reader.read_roster(sections)
   if reader.mistakes.min_by(mistake => mistake.line) is some(first) { fail first }
   if roster.shifts.is_empty() { fail NoShifts {} }

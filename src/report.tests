@@ -36,7 +36,7 @@ test "the text has every trade and every reason" {
   expect text(plan).lines()[2..].join("\n") == expected_lines(plan).join("\n")
 }
 
-test "that holds on crowded days too, where every kind of reason comes up" {
+test "on crowded days, where each kind of reason comes up, the text has every trade and reason" {
   var all = ""
   for seed in 0..300 {
     untimed = random_roster(seed, most_shifts: 20, most_volunteers: 40, most_offers: 3, leeway: 4)

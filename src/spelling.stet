@@ -37,14 +37,14 @@ fn spaced_out(text: Str) -> Text {
 }
 
 // Lines in which names can be looked for.
-pub type Passage { text: Text }
+pub type SearchableLines { text: Text }
 
-pub fn Passage.new(lines: [Text]) -> Passage {
-  Passage { text: lines.map(line => spaced_out(line)).join("\n") }
+pub fn SearchableLines.new(lines: [Text]) -> SearchableLines {
+  SearchableLines { text: lines.map(line => spaced_out(line)).join("\n") }
 }
 
 // Whether a line has the name, and not just as a part of a longer word.
-pub fn Passage.mentions(self, name: Str) -> Bool { @text.contains(spaced_out(name)) }
+pub fn SearchableLines.mentions(self, name: Str) -> Bool { @text.contains(spaced_out(name)) }
 
 expect key("Caf\u{ad}e\u{200b}\u{301} \u{200b} BAR") == key("café bar")
 expect key("🏴\u{e0067}\u{e0062}\u{e0077}\u{e006c}\u{e0073}\u{e007f}") != key("🏴")

@@ -87,7 +87,7 @@ test "no ring is taken while a shorter one is left, and none is left in the chai
   }
 }
 
-test "that holds for people with several trades too, and nobody is in one swap twice" {
+test "with several trades each, the shortest rings are taken first, and nobody is in one twice" {
   for seed in 0..300 {
     roster = random_roster(seed, most_shifts: 16, most_volunteers: 40, most_offers: 5, leeway: 2)
     found = separate(assignment.best_moves(roster), roster.shifts.size)

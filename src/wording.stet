@@ -30,14 +30,6 @@ pub fn place_taken(roster: Roster, swap: Swap, at: Size) -> Text {
   "{roster.volunteers[next.volunteer].name}'s place"
 }
 
-pub fn move_sentence(roster: Roster, swap: Swap, at: Size) -> Text {
-  move = swap.moves[at]
-  taken = roster.shifts[move.to]
-  bracketed = taken.when.map(when => " ({when.text()})") else ""
-  "{roster.volunteers[move.volunteer].name} gives up {roster.shifts[move.from].name} and takes "
-    + "{place_taken(roster, swap, at)} on {taken.name}{bracketed}."
-}
-
 pub fn kept_shifts(roster: Roster, request: Unmet) -> Text {
   request.kept.map(shift => roster.shifts[shift].name).join(" and ")
 }

@@ -21,9 +21,9 @@ grep -qF "Ann gives up Mon and takes Ben's place on Tue." out
 "$PROGRAM" week.txt -o notice.svg
 grep -qF ">Ring 1<" notice.svg
 
-# A file with no times gives the notice that it did before shifts had times, byte for byte, apart
-# from the line that's only for printing.
-[ "$(grep -v '^<style>@media print ' notice.svg | cksum)" = "1388865969 3688" ]
+# This catches a change to any byte of the notice. If one is meant, look at the new notice, and put
+# its checksum here.
+[ "$(cksum < notice.svg)" = "4078753313 3754" ]
 
 # However the input and the output are given, one never replaces the other.
 cp week.txt before.txt

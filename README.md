@@ -1,56 +1,99 @@
 # Volunteer Swap Rings
 
-Finds shift trades for volunteers who can't swap in pairs. It moves as many willing people as
-possible, separates the moves into rings and open chains, and draws them on an SVG notice. Each
-arrow has a name on it, and points to the place that this person takes. A side panel lists the
-requests that remain unmet, and why.
+This is a command for whoever coordinates a food bank's volunteers. Two volunteers often can't swap
+shifts, although three or four could trade in a circle. You list the shifts, who would give one up,
+and what they'd take instead. The program finds the trades that move as many of those people as
+possible, and draws them on a notice that you can print.
 
 In a **ring**, everyone takes the next person's place. A **chain** ends at a vacant place, and
-leaves one empty on a shift that can spare someone.
+leaves one empty on a shift that can spare someone. On the notice, each arrow has a name on it, and
+points to the place that this person takes. A side panel lists the requests that remain unmet, and
+says why.
 
-## Running it
+Before you put a notice up, read [the limits](#limits-that-a-coordinator-has-to-know).
 
-    stet build                                   # writes tmp/main
-    tmp/main examples/march.txt -o tmp/march.svg # saves the notice, which any browser opens
-    tmp/main examples/march.txt --text           # prints the same plan as sentences
-    tmp/main examples/march.txt --short-names    # shows Amara Okafor as Amara O.
+## A first run
 
-With no file it reads standard input, and with no `-o` it prints. It exits with 1 for a mistake in
-the file, 2 for a wrong option or a file that can't be read, and 3 if it can't write the output.
-A file that lists no shifts is a mistake. After a mistake, the file that `-o` names is as it was.
+Run `stet build` once, in this folder, to make the program `tmp/main`. This file is
+examples/week.txt:
 
-## Printing the notice
+```text
+# A line that begins with # is a comment.
+title: Swaps for next week
 
-Open the saved notice in Chromium, and print it with the default settings. Its full width fits A4 or
-Letter, either way round, and the words are larger in landscape. A tall notice runs on to more
-sheets, so put them all up. **A sheet's end may cut through a line,** which then goes on at the top
-of the next sheet. Other browsers haven't been tried.
+shift: Mon sorting
+  when: 2027-03-08 09:00-12:00
+  places: 4
+  minimum: 3
+
+shift: Tue van
+  when: 2027-03-09 09:00-12:30
+  places: 2
+  needs: driving
+
+shift: Wed desk
+  when: 2027-03-10 13:00-16:00
+  places: 2
+
+volunteer: Amara Okafor
+  skills: driving, lifting
+  offers: Mon sorting
+  accepts: Tue van
+
+volunteer: Ben Cole
+  offers: Tue van
+  accepts: Wed desk
+
+volunteer: Rosa Smith
+  offers: Wed desk
+  accepts: Mon sorting
+
+volunteer: Dev Patel
+  works: Wed desk
+  offers: Mon sorting
+  accepts: Tue van
+```
+
+This command prints its trades as sentences:
+
+```sh
+tmp/main examples/week.txt --text
+```
+
+```output
+Swaps for next week
+3 of 4 volunteers can move, in 1 ring.
+
+Ring 1
+  Amara Okafor gives up Mon sorting and takes Ben Cole's place on Tue van (Tue 9 Mar, 09:00-12:30).
+  Ben Cole gives up Tue van and takes Rosa Smith's place on Wed desk (Wed 10 Mar, 13:00-16:00).
+  Rosa Smith gives up Wed desk and takes Amara Okafor's place on Mon sorting (Mon 8 Mar, 09:00-12:00).
+
+Unmet requests
+  Dev Patel keeps Mon sorting.
+    Tue van needs driving.
+```
+
+To draw the same trades, leave out `--text`. This saves the notice as an SVG picture, which any
+browser opens:
+
+    tmp/main examples/week.txt -o tmp/week.svg
+
+Add `--short-names` to either command to show Amara Okafor as Amara O. There's a larger file to try
+in examples/march.txt.
+
+To print the notice, open it in Chromium, and use the default settings. Its full width fits A4 or
+Letter, either way round, and the words are larger in landscape.
+
+With no file the program reads standard input, and with no `-o` it prints. It exits with 1 for a
+mistake in the file, 2 for a wrong option or a file that can't be read, and 3 if it can't write the
+output. After a mistake, the file that `-o` names is as it was. It's a wrong option for `-o` to name
+the input, even through a link or `<`.
 
 ## The coordinator's file
 
-    # A line that begins with # is a comment.
-    title: Swaps for next week
-
-    shift: Mon sorting
-      when: 2027-03-08 09:00-12:00
-      places: 4
-      minimum: 3
-
-    shift: Tue van
-      when: 2027-03-09 09:00-12:30
-      places: 2
-      vacant: 1
-      needs: driving, lifting
-
-    shift: Tue desk
-      when: 2027-03-09 12:30-16:00
-      places: 2
-
-    volunteer: Ann
-      skills: driving, lifting
-      works: Mon sorting, Tue desk
-      offers: Mon sorting
-      accepts: Tue van
+The file may have one `title` line, and has to list at least one shift. Each `shift` or `volunteer`
+line gives a name, and the lines under it have these keys.
 
 | Key | Meaning | If it's left out |
 |-|-|-|
@@ -73,14 +116,13 @@ forgotten, so a message on standard error names each of them, although the run s
 
 A note needs a comment line of its own. So a `skills` or `needs` line is refused if it has a `#`, a
 full-width `＃`, or a comma after a `(` or `[` that hasn't been closed yet. `first aid (level 2)` is
-one skill, and a title or a name may have a `#`, as in `Van #2`. **Any other note on those lines is
-read as skills,** so `skills: lifting - lapsed: first aid, driving` makes someone a driver.
+one skill, and a title or a name may have a `#`, as in `Van #2`.
 
-A shift's or a volunteer's lines end at a blank line, and at a commented-out name such as
-`# volunteer: Ben`. Other comments end nothing. A line that's left between such an end and the next
-name is refused, so to withdraw someone, delete or comment out all of their lines. **Keep a blank
-line above each name.** If a name is deleted with no blank line above it, the program can't tell,
-and its lines go to the shift or volunteer above.
+A shift's or a volunteer's lines end at a line with nothing visible on it. They also end at a
+commented-out name such as `# volunteer: Ben`, which is any comment with `shift:` or `volunteer:`
+straight after its `#` marks and spaces. Other comments end nothing. A line that's left between such
+an end and the next name is refused, so to withdraw someone, delete or comment out all of their
+lines.
 
 ## Times and overlaps
 
@@ -98,14 +140,7 @@ given a shift that overlaps another of theirs, whichever rings and chains go ahe
 3. Of the remaining replacements that they're qualified for, those that overlap, directly or through
    others of them, are alternatives. The person gets one of those at most.
 
-**Rules 2 and 3 are cautious on purpose,** so they can miss a trade that would have worked.
-- Someone who offers Mon van and Wed desk can't take a shift that overlaps Mon van, even in exchange
-  for it. They can if it's their only offer.
-- Someone who accepts 09:00-12:00, 11:00-14:00 and 13:00-16:00 on one day gets just one of those,
-  although the first and the last don't overlap. They can get both if they leave out the middle one.
-
-The program only knows of the shifts in someone's `works` and `offers`, and in a file with no times,
-nothing overlaps.
+In a file with no times, nothing overlaps.
 
 ## Short names
 
@@ -124,9 +159,6 @@ with a letter, and keeps its case and its accent.
 The title and the names of shifts and skills are never shortened, even if they have a volunteer's
 name in them. Messages about mistakes keep full names.
 
-**The program can't know which word is a surname.** `Sam Patel Jr` is `Sam J.`, and
-`Sam Patel (van driver)` is `Sam d.` If a surname is written first, it's shown whole.
-
 **Namesakes keep their full names.** If two people have the same first word and each has an initial,
 those tell them apart only if they're different letters of the same alphabet, in the same case.
 
@@ -142,13 +174,56 @@ succeeds. To hide those names too, give one of them another first word, as in `S
 listed volunteer counts as a possible namesake. One who offers no shift still isn't shown, and gets
 no message about a short name.
 
-**Other look-alikes aren't caught,** such as the first words `Ian` and `lan`, or one first word that's
-typed in two alphabets. Nor is a namesake who isn't in the file.
+## Limits that a coordinator has to know
+
+The program gives no message about any of these.
+
+### Who gets a trade
+- **Running again after a small change can take back a trade that's already posted.** The program
+  doesn't remember its last plan, and may choose another that's just as good.
+- **Ties depend on the file's order,** so the same people may lose every week. Change the order of
+  the volunteers from one week to the next.
+- Rules 2 and 3 about overlaps are cautious on purpose, so they can miss a trade that would have
+  worked. Someone who offers Mon van and Wed desk can't take a shift that overlaps Mon van, even in
+  exchange for it, although they can if it's their only offer. Someone who accepts 09:00-12:00,
+  11:00-14:00 and 13:00-16:00 on one day gets just one of those, although they can get the first and
+  the last if they leave out the middle one.
+
+### Skills
+- Whatever is between two commas is one skill, so `needs: none` asks for a skill called "none", and
+  `driving and lifting` is neither driving nor lifting. A misspelled skill is another skill.
+- **A note that isn't refused is read as skills,** even in full-width brackets. Both
+  `lifting - lapsed: first aid, driving` and `lifting（lapsed: first aid, driving, forklift）` make
+  someone a driver.
+- **Keep a blank line above each name.** If a name is deleted with no blank line above it, its
+  skills and other lines go to the volunteer or shift above.
+
+### Overlaps that it can't see
+- The program only knows of the shifts in someone's `works` and `offers`.
+- Two spellings of a name are two people, as with `Anne-Marie Roy` and `Anne Marie Roy`, or with
+  another kind of hyphen. So that person can be given two shifts at the same time.
+- A wrong year hides an overlap too, and the notice doesn't show years.
+
+### What goes on the wall
+- **A `#` note after a name is part of the name,** so `Ann Smith # off sick` goes on the notice.
+- Even with `--short-names`, a name with no initial is shown whole, such as `A.Okafor`, `Ali ‘Abbas`
+  or `李小龍`.
+- The program can't know which word is a surname, so one that's written first is shown whole.
+  `Sam Patel Jr` is `Sam J.`, and `Sam Patel (van driver)` is `Sam d.` Either may then take Sam
+  Price's `Sam P.` for himself.
+- Only the namesakes that are described above are caught. The first words `Ian` and `lan` aren't,
+  and nor is one first word that's typed in two alphabets, or a namesake who isn't in the file.
+
+### Printing and saving
+- A tall notice runs on to more sheets, so put them all up. A sheet's end may cut through a line,
+  which then goes on at the top of the next sheet.
+- The program can't tell where a pipe's text came from, so `cat week.txt | tmp/main -o week.txt`
+  replaces your file with the notice.
 
 ## How sure it is
 
-**Checked on every run,** before anything is written. The checks are proved to hold the plan to
-these rules, and no plan can skip them. If the solver broke one, the program would stop.
+**These rules are checked on every run,** before anything is written. The checks are proved to hold
+the plan to them, and no plan can skip them. If the solver broke one, the program would stop.
 - Whoever gives up a shift offered it, and receives exactly one that they accepted and are
   qualified for. Nobody gives up or receives the same shift twice.
 - Nobody receives a shift that's ruled out for them, or two that are alternatives.
@@ -159,7 +234,7 @@ these rules, and no plan can skip them. If the solver broke one, the program wou
 - No other plan within the rules moves more people, or moves as many and trades more shifts
   (src/ceiling.stet). Those rules include the cautious ones about overlaps.
 
-**Proved,** of any plan that passes those checks:
+**These are proved** of any plan that passes those checks:
 - No shift ends with more people than places, and none that loses people ends below its minimum.
   That stays true if any of the rings and chains are called off.
 - A shift that someone is given never overlaps another that they keep or are given, whichever rings
@@ -178,7 +253,7 @@ these rules, and no plan can skip them. If the solver broke one, the program wou
 It's also proved that nothing is saved unless the file was accepted, and that a file in which no
 shift was found is refused.
 
-**Proved,** of the step that shortens names:
+**These are proved** of the step that shortens names:
 - It changes nothing but volunteers' names.
 - Everyone who offers a shift gets their short name, unless another listed volunteer has that as
   their short or full name, or has the same first word and an initial of another alphabet or case.
@@ -189,33 +264,21 @@ shift was found is refused.
 nothing of a shift that's left out of `works`, or of a mistyped time or skill. They end before the
 plan is put into words and pictures, and they don't say that a run finishes.
 
-**Only tested:**
-- That the solver's plan passes the checks, so that the program doesn't stop. That's tried on random
-  months of up to 300 volunteers with up to 5 offers each, and on rosters of 10,000 with known
-  answers, including vacant places, spare people, skills, second offers and times.
-- The choice among equally good plans (NOTES.md). It's compared with trying every plan, on 3,000
-  small rosters, on 5,000 with times, and on months that are made of 40 small teams. Taking the
-  shortest rings first is compared with a plain search, also for people who trade several shifts.
-- Reading the file, including its dates and times. Rosters that are written out read back the same,
-  and for each pair of 27 faulty passages, or 32 with times, the earlier mistake is the one that's
-  reported. A zero-width character anywhere in a file changes nothing, and no kind of line break
-  hides a line. With blank lines between sections, taking out any one name gets the file refused if
-  that leaves lines behind. Wherever a `#` is typed, nothing after it is read as a skill. Every list
-  of up to five letters, commas, brackets and `＃` is refused or read as described above. So is every
-  pair of hours, with one digit or two. Each kind of apostrophe matches the others.
-- The notice. Tests read the finished SVG as a volunteer would, going by where things are on the
-  page. They follow each arrow from box to box through its name, read each box's time and every line
-  of the panel, and look for anything that's covered, cut off or too faint. They take the widths of
-  letters from the program, whose ASCII widths are those of Helvetica or Arial, and whose others are
+**These are only tested:**
+- The solver finds a plan that passes the checks, on rosters of up to 10,000 volunteers. Its choice
+  among equally good plans (NOTES.md) is compared with trying every plan on small rosters, and its
+  rings with a plain search.
+- The file is read as described above, its first mistake is the one that's reported, and everyone
+  who accepts a shift is either shown or named in a message.
+- The text and the notice say what the plan says, and nothing on the notice is covered, cut off or
+  too faint. The widths of letters are those of Helvetica or Arial for ASCII, and otherwise
   estimates.
-- Printing. Chromium prints short and tall notices to PDF, on A4 and Letter either way round, and
-  each has to fill its sheets' width and be there from top to bottom. No printer was tried.
-- The plain text, whose trades, times and reasons are compared with the plan line by line.
-- That everyone who accepts a shift is either shown or named in a message.
-- What a name's short form is, and that `--short-names` puts it on the notice and in the text.
-- Which spellings count as one name, which letter, alphabet and case an initial has, and the message
-  about names that are kept in full.
-- That `--short-names` gives the same trades and reasons, which is tried on 300 random rosters.
-- That a failed save leaves the old file, and that `-o` never replaces the input, even through a
-  link or `<`. It can't tell where a pipe's text came from, so `cat week.txt | tmp/main -o week.txt`
-  does replace it.
+- The whole notice prints from Chromium to PDF. No printer or other browser was tried.
+- The right spellings count as one name, and each name has the right short form, letter, alphabet
+  and case. `--short-names` shows those names, reports the ones kept in full, and changes no trade
+  or reason.
+- A failed save leaves the old file, and `-o` refuses to name the input.
+
+To check all of this, run `stet prove --thorough` and then `stet test --thorough --scripts`. Each
+module's tests are beside it in src/, those of the whole command are in src/main.tests and
+src/command/, and the scripts in test/ run the built program.

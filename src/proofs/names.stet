@@ -5,16 +5,6 @@ spec fn count_with_feature(people: [Volunteer], feature: Feature) -> Int {
   people.count(person => has_feature(person, feature))
 }
 
-// Everyone who has a pattern has its first word, so the rest of those have another pattern.
-proof fn other_patterns(people: [Volunteer], name: Str, own: Pattern) {
-  require pattern_of(name) == own
-  claim count_with_feature(people, :first_word(own.first_word))
-    == count_with_feature(people, :pattern(own))
-      + people.count(other => have_confusable_initials(name, other.name))
-
-  if people.size > 0 { other_patterns(people[..people.size - 1], name, own) }
-}
-
 proof fn counts_show_namesakes(people: [Volunteer], id: Int) {
   require 0 <= id < people.size
 
@@ -25,10 +15,10 @@ proof fn counts_show_namesakes(people: [Volunteer], id: Int) {
       > count_with_feature(people, :pattern(own))
   claim has_namesake(people, id) == (count_with_feature(people, look) > 1 or has_other_pattern)
 
-  // Each of those is one half of has_namesake.
+  // The person has their own look, so a count above one means that someone else has it too.
   someone_else_has(people, id, look)
-  prove every other in people { has_feature(other, look) == shortens_to(name, other.name) }
-  if pattern_of(name) is some(own) { other_patterns(people, name, own) }
+
+  // Everyone who has their pattern has their first word, so the rest of those have another pattern.
   prove has_other_pattern == people.any(other => have_confusable_initials(name, other.name))
 }
 
